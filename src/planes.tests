@@ -1,0 +1,19 @@
+import ./site { Carrier }
+
+fn small_plane() -> Plane {
+  site = Site([Carrier { frequency: 1000, guard: 2 }])
+  Plane(site, Band { low: 1000, high: 1020, step: 10 }, Band { low: 1020, high: 1030, step: 10 })
+}
+
+test "the first frequency goes across, and the second goes down" {
+  expected: List<List<Verdict>> = [
+    [:dirty(1), :dirty(3), :clean(18)],
+    [:dirty(1), :clean(8), :dirty(5)],
+  ]
+  expect small_plane().rows == expected
+}
+
+test "the tally counts each pair once" {
+  expect small_plane().tally()
+    == Tally { clean: 2, widest_margin: 18, dirty_by_order: [2, 0, 1, 0, 1] }
+}
