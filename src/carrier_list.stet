@@ -1,0 +1,48 @@
+// Reads the list of existing carriers. Each line has a frequency and a guard in kHz, and a # starts
+// a comment.
+import ./site { Carrier, Frequency, Guard, Site }
+
+pub table Problem | message: Str {
+  not_two_numbers | "expected a frequency and a guard, such as \"154250 12\""
+  bad_frequency   | "the frequency has to be a whole number of kHz, from 1 to 10^18"
+  bad_guard       | "the guard has to be a whole number of kHz, from 0 to 10^18"
+}
+
+pub type ListError = bad_line(number: Int, Problem) | no_carriers
+
+pub fn ListError.message(self) -> Text {
+  match self {
+    :bad_line(number, problem) => "line {number}: {problem.message}"
+    :no_carriers => "no carriers are listed"
+  }
+}
+
+// Returns none for a line that's blank or only a comment.
+fn parse_line(line: Str) -> Carrier? {
+  (content, _) = line.cut('#')
+  if content.is_blank() { return none }
+
+  [frequency, guard] = content.words().list() else fail Problem.not_two_numbers
+  Carrier {
+    frequency: parse_frequency(frequency) else fail Problem.bad_frequency,
+    guard: parse_guard(guard) else fail Problem.bad_guard,
+  }
+}
+
+fn parse_frequency(word: Str) -> Frequency? { Frequency.of(try word.to_int()) }
+fn parse_guard(word: Str) -> Guard? { Guard.of(try word.to_int()) }
+
+pub fn parse(text: Str) -> Site {
+  var carriers = List<Carrier>()
+
+  // Spreadsheets begin a file with a byte-order mark, and some end its lines with just a CR, which
+  // would let a comment swallow the carriers after it.
+  plain = text.trim_prefix("\u{feff}").replace("\r\n", "\n").replace("\r", "\n")
+  for index, line in plain.lines() {
+    parsed = parse_line(line) catch problem { fail ListError.bad_line(index + 1, problem) }
+    if parsed is some(carrier) { carriers.push(carrier) }
+  }
+
+  if carriers.is_empty() { fail ListError.no_carriers }
+  Site(carriers)
+}

@@ -1,0 +1,42 @@
+const two_carriers: List<Carrier> = [
+  Carrier { frequency: 1000, guard: 10 },
+  Carrier { frequency: 2000, guard: 0 },
+]
+
+test "comments, blank lines and spacing are ignored" {
+  expect parse("# Hilltop\n\n  2000\t0  # pager\n1000 10#fire").carriers == two_carriers
+}
+
+test "any kind of line ending ends a comment" {
+  end = each("\n", "\r\n", "\r")
+  expect parse("\u{feff}1000 10 # fire{end}2000 0{end}").carriers == two_carriers
+}
+
+test "a bad line is refused by its number" {
+  expect parse("1000 10\r\n\r\n{each("2000", "2000 5 5", "2000,5")}") fails :bad_line(
+    3,
+    :not_two_numbers,
+  )
+  expect parse("{each("0", "-5", "154.25", "1e3", "1000000000000000001")} 10") fails :bad_line(
+    1,
+    :bad_frequency,
+  )
+  expect parse("1000 {each("-1", "12.5", "wide", "99999999999999999999")}") fails :bad_line(
+    1,
+    :bad_guard,
+  )
+}
+
+test "a list with no carriers is refused" {
+  expect parse(each("", "\n", "# 1000 10\n")) fails :no_carriers
+}
+
+test "every carrier that's written is read" (first: Carrier, rest: List<Carrier>) {
+  carriers = [first] + rest
+  text = carriers.map(carrier => "{carrier.frequency} {carrier.guard}").join("\n")
+  expect parse(text).carriers == Site(carriers).carriers
+}
+
+test "any text is read or refused, without a panic" (text: Text) {
+  _ = parse(text) catch _ { return }
+}
