@@ -1,7 +1,23 @@
 // The frequencies that a new transmitter may be given.
-import ./site { Frequency }
+import ./site { Frequency, parse_frequency }
 
 pub data Band { low: Frequency, high: Frequency, step: Frequency } where low <= high
+
+pub Band is Shown {
+  fn text(self) -> Text { "{@low}:{@high}:{@step}" }
+}
+
+pub Band is FromText {
+  misfit = "must be LOW:HIGH:STEP in whole kHz, from 1 to 10^18, with LOW at most HIGH"
+
+  fn read(text: Str) -> Band? {
+    [low_text, high_text, step_text] = text.split(':').list() else return none
+    low = try parse_frequency(low_text)
+    high = try parse_frequency(high_text)
+    if low > high { return none }
+    Band { low, high, step: try parse_frequency(step_text) }
+  }
+}
 
 // The candidates start at `low`, and go up by whole steps for as long as they don't pass `high`.
 pub fn Band.count(self) -> Int {

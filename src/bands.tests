@@ -14,3 +14,10 @@ test "a band has just its candidates" {
   khz = each(1..200)
   expect band.has(khz) == [100, 125, 150].has(khz)
 }
+
+test "a band is read from its text" (band: Band) { expect Band.read("{band}") == band }
+
+test "a malformed band is refused" {
+  expect Band.read(each("", "1:2", "1:2:3:4", "2:1:1", "0:2:1", "1:2:0", "1:2:-1", "1:50:12.5"))
+    is none
+}

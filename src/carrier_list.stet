@@ -1,6 +1,6 @@
 // Reads the list of existing carriers. Each line has a frequency and a guard in kHz, and a # starts
 // a comment.
-import ./site { Carrier, Frequency, Guard, Site }
+import ./site { Carrier, Site, parse_frequency, parse_guard }
 
 pub table Problem | message: Str {
   not_two_numbers | "expected a frequency and a guard, such as \"154250 12\""
@@ -28,9 +28,6 @@ fn parse_line(line: Str) -> Carrier? {
     guard: parse_guard(guard) else fail Problem.bad_guard,
   }
 }
-
-fn parse_frequency(word: Str) -> Frequency? { Frequency.of(try word.to_int()) }
-fn parse_guard(word: Str) -> Guard? { Guard.of(try word.to_int()) }
 
 pub fn parse(text: Str) -> Site {
   var carriers = List<Carrier>()

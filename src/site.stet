@@ -8,6 +8,9 @@ pub type Frequency = Int where 1 <= it <= max_khz
 pub type Guard = Int where 0 <= it <= max_khz
 pub type Product = Int where 0 <= it <= 5 * max_khz
 
+pub fn parse_frequency(word: Str) -> Frequency? { Frequency.of(try word.to_int()) }
+pub fn parse_guard(word: Str) -> Guard? { Guard.of(try word.to_int()) }
+
 // The guard reaches this far on each side of the frequency, and includes its edges.
 pub data Carrier { frequency: Frequency, guard: Guard }
 
