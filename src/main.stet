@@ -5,6 +5,7 @@ import system
 import ./bands { Band }
 import ./carrier_list
 import ./planes { Plane }
+import ./ranking
 import ./report
 import ./site { Site }
 
@@ -12,12 +13,18 @@ import ./site { Site }
 // Each line of CARRIERS has a frequency and the guard on each side of it. Everything is in kHz.
 data Options {
   carriers: cli.File,
-  first: Band,   // the first transmitter's candidates
-  second: Band,  // the second transmitter's candidates
+  first: Band,       // the first transmitter's candidates
+  second: Band,      // the second transmitter's candidates
+  best: Count = 10,  // how many of the best clean pairs to print
 }
 
+type Count = Int where it >= 1, "must be at least 1"
+
 Options is cli.Cli {
-  carriers as "CARRIERS", first as "--first LOW:HIGH:STEP", second as "--second LOW:HIGH:STEP"
+  carriers as "CARRIERS",
+  first as "--first LOW:HIGH:STEP",
+  second as "--second LOW:HIGH:STEP",
+  best as "--best N"
 }
 
 type Failure = bad_input(Text) | write_failed(Text)
@@ -29,7 +36,8 @@ fn read_site(file: cli.File) -> Site {
 
 fn run(options: Options) {
   plane = Plane(read_site(options.carriers), options.first, options.second)
-  text = report.summary(plane, plane.tally())
+  best = ranking.best_pairs(plane, options.best)
+  text = "{report.summary(plane, plane.tally())}\n{report.best_table(best)}"
   io.with_stdout(add => add(text)) catch e {
     fail Failure.write_failed("the output is incomplete: {e}")
   }

@@ -11,7 +11,7 @@ fn refusal(message: Str) -> CommandResult {
   CommandResult { exit_code: 2, stderr: "clearance: {message}\n" }
 }
 
-test "it counts the clean and dirty pairs" with scenarios {
+test "it counts the pairs, and lists the best" with scenarios {
   stdout = """
     Clean pairs: 2 of 6
     Dirty at order 1: 2
@@ -19,6 +19,9 @@ test "it counts the clean and dirty pairs" with scenarios {
     Dirty at order 3: 1
     Dirty at order 4: 0
     Dirty at order 5: 1
+
+    Best  f1 kHz  f2 kHz  Margin kHz
+       1    1010    1030           8
 
     """
   with_tool(() => {
@@ -42,5 +45,23 @@ test "a bad band is refused" with scenarios {
     result = run_command("site --first 2:1:1 --second 1:2:1")
     expect result.exit_code == 2
     expect result.stderr.contains("--first must be LOW:HIGH:STEP")
+  })
+}
+
+test "--best sets the length of the list" with scenarios {
+  with_tool(() => {
+    command = "site --first 1100:1200:10 --second 1300:1400:10"
+    expect run_command(command).stdout.lines().size == 8 + 10
+    expect run_command("{command} --best 3").stdout.lines().size == 8 + 3
+    expect run_command("{command} --best {Int.max_value()}").exit_code == 0
+    expect run_command("{command} --best 0") == refusal("--best: must be at least 1 (see --help)")
+  })
+}
+
+test "it says when there's no pair to list" with scenarios {
+  with_tool(() => {
+    result = run_command("site --first 1000:1000:1 --second 1020:1030:10")
+    expect result.exit_code == 0
+    expect result.stdout.ends_with("\nNo pair of two different frequencies is clean.\n")
   })
 }
