@@ -5,6 +5,7 @@ import system
 import ./bands { Band }
 import ./carrier_list
 import ./planes { Plane }
+import ./ppm
 import ./ranking
 import ./report
 import ./site { Site }
@@ -15,6 +16,7 @@ data Options {
   carriers: cli.File,
   first: Band,       // the first transmitter's candidates
   second: Band,      // the second transmitter's candidates
+  out: cli.File,     // where to save the picture, as a .ppm
   best: Count = 10,  // how many of the best clean pairs to print
 }
 
@@ -24,6 +26,7 @@ Options is cli.Cli {
   carriers as "CARRIERS",
   first as "--first LOW:HIGH:STEP",
   second as "--second LOW:HIGH:STEP",
+  out as "-o --out FILE",
   best as "--best N"
 }
 
@@ -35,9 +38,28 @@ fn read_site(file: cli.File) -> Site {
 }
 
 fn run(options: Options) {
+  if not options.out.text().lower_ascii().ends_with(".ppm") {
+    fail Failure.bad_input("--out has to end in .ppm")
+  }
+
+  overwrites_input = io.is_same_file(options.carriers.path(), options.out.path()) catch e {
+    fail Failure.bad_input(e.unquoted())
+  }
+
+  if overwrites_input {
+    fail Failure.bad_input("--out would overwrite the list of carriers")
+  }
+
   plane = Plane(read_site(options.carriers), options.first, options.second)
   best = ranking.best_pairs(plane, options.best)
-  text = "{report.summary(plane, plane.tally())}\n{report.best_table(best)}"
+  tally = plane.tally()
+
+  picture = ppm.draw(plane, tally.widest_margin)
+  io.save_or_print(options.out.path(), add => add(picture)) catch e {
+    fail Failure.write_failed("the picture wasn't saved: {e.unquoted()}")
+  }
+
+  text = "{report.summary(plane, tally)}\n{report.best_table(best)}"
   io.with_stdout(add => add(text)) catch e {
     fail Failure.write_failed("the output is incomplete: {e}")
   }

@@ -1,5 +1,6 @@
 // These tests run the real main on a simulated machine.
-import server/scenarios { CommandResult, run_command, write_file }
+import codec
+import server/scenarios { CommandResult, read_file, read_file_bytes, run_command, write_file }
 
 const band_options = "--first 1000:1020:10 --second 1020:1030:10"
 
@@ -25,24 +26,25 @@ test "it counts the pairs, and lists the best" with scenarios {
 
     """
   with_tool(() => {
-    expect run_command("site {band_options}") == CommandResult { stdout }
+    expect run_command("site {band_options} -o map.ppm") == CommandResult { stdout }
   })
 }
 
 test "a list that can't be read is refused" with scenarios {
   with_tool(() => {
-    expect run_command("missing {band_options}") == refusal("missing: no such file or folder")
+    expect run_command("missing {band_options} -o map.ppm")
+      == refusal("missing: no such file or folder")
     write_file("site", "1000 2\n1500 12.5\n")
-    expect run_command("site {band_options}")
+    expect run_command("site {band_options} -o map.ppm")
       == refusal("site: line 2: the guard has to be a whole number of kHz, from 0 to 10^18")
     write_file("site", "")
-    expect run_command("site {band_options}") == refusal("site: no carriers are listed")
+    expect run_command("site {band_options} -o map.ppm") == refusal("site: no carriers are listed")
   })
 }
 
 test "a bad band is refused" with scenarios {
   with_tool(() => {
-    result = run_command("site --first 2:1:1 --second 1:2:1")
+    result = run_command("site -o map.ppm --first 2:1:1 --second 1:2:1")
     expect result.exit_code == 2
     expect result.stderr.contains("--first must be LOW:HIGH:STEP")
   })
@@ -50,7 +52,7 @@ test "a bad band is refused" with scenarios {
 
 test "--best sets the length of the list" with scenarios {
   with_tool(() => {
-    command = "site --first 1100:1200:10 --second 1300:1400:10"
+    command = "site -o map.ppm --first 1100:1200:10 --second 1300:1400:10"
     expect run_command(command).stdout.lines().size == 8 + 10
     expect run_command("{command} --best 3").stdout.lines().size == 8 + 3
     expect run_command("{command} --best {Int.max_value()}").exit_code == 0
@@ -60,8 +62,41 @@ test "--best sets the length of the list" with scenarios {
 
 test "it says when there's no pair to list" with scenarios {
   with_tool(() => {
-    result = run_command("site --first 1000:1000:1 --second 1020:1030:10")
+    result = run_command("site -o map.ppm --first 1000:1000:1 --second 1020:1030:10")
     expect result.exit_code == 0
     expect result.stdout.ends_with("\nNo pair of two different frequencies is clean.\n")
+  })
+}
+
+test "a PPM has a pixel for each pair, row by row" with scenarios {
+  with_tool(() => {
+    expect run_command("site {band_options} -o map.PPM").exit_code == 0
+    image = read_file_bytes("map.PPM") else panic("it wasn't saved")
+    pixels = image.strip_prefix("P6\n3 2\n255\n") else panic("the header is wrong")
+
+    // Orders 1 and 3, and the widest margin. Then order 1, a margin of 8 in 18, and order 5.
+    expect pixels.chunks(3).map(pixel => codec.hex(pixel))
+      == ["ffe066", "ec5b38", "e6fff8", "ffe066", "1d95b8", "8a1c5c"]
+  })
+}
+
+test "a refused run leaves the files alone" with scenarios {
+  with_tool(() => {
+    expect run_command("site {band_options} -o map.png") == refusal("--out has to end in .ppm")
+    expect read_file("map.png") is none
+
+    write_file("site.ppm", "1000 2\n")
+    expect run_command("site.ppm {band_options} -o ./site.ppm")
+      == refusal("--out would overwrite the list of carriers")
+    expect run_command("missing {band_options} -o site.ppm").exit_code == 2
+    expect read_file("site.ppm") == "1000 2\n"
+  })
+}
+
+test "a picture that can't be saved is an error" with scenarios {
+  stderr = "clearance: the picture wasn't saved: nowhere/map.ppm: no such file or folder\n"
+  with_tool(() => {
+    expect run_command("site {band_options} -o nowhere/map.ppm")
+      == CommandResult { exit_code: 3, stderr }
   })
 }

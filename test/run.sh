@@ -19,10 +19,11 @@ expect_text() {
 }
 
 printf '1000 2\n' > site
-expect_exit 0 "$PROGRAM" site --first 1000:1020:10 --second 1020:1030:10
+expect_exit 0 "$PROGRAM" site --first 1000:1020:10 --second 1020:1030:10 -o map.ppm
 expect_text out 'Clean pairs: 2 of 6'
+[ "$(wc -c < map.ppm)" -eq $((11 + 6 * 3)) ]
 
-expect_exit 2 "$PROGRAM" missing --first 1000:1020:10 --second 1020:1030:10
+expect_exit 2 "$PROGRAM" missing --first 1000:1020:10 --second 1020:1030:10 -o map.ppm
 expect_text err 'no such file or folder'
 
 expect_exit 0 "$PROGRAM" --help
