@@ -9,6 +9,7 @@ import ./ppm
 import ./ranking
 import ./report
 import ./site { Site }
+import ./svg
 
 // Maps the pairs of new frequencies whose products, up to fifth order, miss every existing carrier.
 // Each line of CARRIERS has a frequency and the guard on each side of it. Everything is in kHz.
@@ -16,7 +17,7 @@ data Options {
   carriers: cli.File,
   first: Band,       // the first transmitter's candidates
   second: Band,      // the second transmitter's candidates
-  out: cli.File,     // where to save the picture, as a .ppm
+  out: cli.File,     // where to save the picture, as .svg or .ppm
   best: Count = 10,  // how many of the best clean pairs to print
 }
 
@@ -32,15 +33,21 @@ Options is cli.Cli {
 
 type Failure = bad_input(Text) | write_failed(Text)
 
+type Format = svg | ppm
+
+fn format_of(file_name: Str) -> Format? {
+  (_, extension) = file_name.cut_last('.')
+  Format.from_name((try extension).lower_ascii())
+}
+
 fn read_site(file: cli.File) -> Site {
   text = io.read_text(file.path()) catch e { fail Failure.bad_input(e.unquoted()) }
   carrier_list.parse(text) catch e { fail Failure.bad_input("{file.text()}: {e.message()}") }
 }
 
 fn run(options: Options) {
-  if not options.out.text().lower_ascii().ends_with(".ppm") {
-    fail Failure.bad_input("--out has to end in .ppm")
-  }
+  format =
+    format_of(options.out.text()) else fail Failure.bad_input("--out has to end in .svg or .ppm")
 
   overwrites_input = io.is_same_file(options.carriers.path(), options.out.path()) catch e {
     fail Failure.bad_input(e.unquoted())
@@ -54,7 +61,11 @@ fn run(options: Options) {
   best = ranking.best_pairs(plane, options.best)
   tally = plane.tally()
 
-  picture = ppm.draw(plane, tally.widest_margin)
+  picture = match format {
+    :svg => svg.draw(plane, tally, best).into_bytes()
+    :ppm => ppm.draw(plane, tally.widest_margin)
+  }
+
   io.save_or_print(options.out.path(), add => add(picture)) catch e {
     fail Failure.write_failed("the picture wasn't saved: {e.unquoted()}")
   }

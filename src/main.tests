@@ -80,9 +80,18 @@ test "a PPM has a pixel for each pair, row by row" with scenarios {
   })
 }
 
+test "a name that ends in .svg gets a chart" with scenarios {
+  with_tool(() => {
+    expect run_command("site {band_options} -o map.svg").exit_code == 0
+    chart = read_file("map.svg") else panic("it wasn't saved")
+    expect chart.starts_with("<svg ") and chart.ends_with("</svg>\n")
+  })
+}
+
 test "a refused run leaves the files alone" with scenarios {
   with_tool(() => {
-    expect run_command("site {band_options} -o map.png") == refusal("--out has to end in .ppm")
+    expect run_command("site {band_options} -o map.png")
+      == refusal("--out has to end in .svg or .ppm")
     expect read_file("map.png") is none
 
     write_file("site.ppm", "1000 2\n")
