@@ -29,15 +29,13 @@ const narrow = srgb(0x0f3057)
 const middling = srgb(0x1e9cc0)
 const wide = srgb(0xe6fff8)
 
-// The shade for a margin that's this fraction of the widest.
+// The shade for a margin that's this fraction of the widest. Colours mix as light does, and the eye
+// notices the first of the white the most, so that's added slowly.
 pub fn shade(fraction: F32) -> Pixel {
-  pixel_of(
-    if fraction < 0.5 {
-      narrow.mix(middling, fraction * 2)
-    } else {
-      middling.mix(wide, fraction * 2 - 1)
-    }
-  )
+  if fraction < 0.5 { return pixel_of(narrow.mix(middling, fraction * 2)) }
+
+  beyond = fraction * 2 - 1
+  pixel_of(middling.mix(wide, beyond * (0.3 + 0.7 * beyond)))
 }
 
 pub fn pixel_for(verdict: Verdict, widest_margin: Int) -> Pixel {
