@@ -20,3 +20,16 @@
 6. Each pixel shows the verdict of its own pair, with the first frequency across and the second
    down, and a dirty pixel never has a clean pixel's colour.
 7. No carrier is left out: a line that can't be understood stops the run.
+
+## Other rules
+- A band's candidates are LOW, LOW + STEP and so on. HIGH is one only if a step lands on it.
+- Frequencies and steps go from 1 to 10^18 kHz, and guards from 0, so that the arithmetic is exact.
+  A fraction such as 12.5 is refused, and never rounded.
+- A list with no carriers is refused, since it's likely a mistake and there'd be no margin to show.
+  Carriers may come in any order, repeat or overlap.
+- A pair that's in the plane both ways round is listed once, with its lower frequency first.
+- Among equal margins, the lower f1 is listed first, and then the lower f2.
+- The brightest shade is the widest margin in that picture, so two pictures' shades don't compare.
+- If no pair is clean, the picture is still saved, and the exit code is 0.
+- The picture replaces any file of its name, except the list of carriers.
+- Only memory limits the plane's size.
