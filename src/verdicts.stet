@@ -92,7 +92,10 @@ pub fn judge(site: Site, f1: Frequency, f2: Frequency) -> Verdict {
 
   var margin = Int.max_value()
   for order in 1..max_order + 1 {
+    // The lower orders all clear the guards by `margin`.
     invariant margin >= 1 and clears(site.carriers, f1, f2, order - 1, margin)
+
+    // One of their products is no farther from a guard than that.
     invariant order == 1 or not clears(site.carriers, f1, f2, order - 1, margin + 1)
 
     clearance = order_clearance(site, f1, f2, order)
