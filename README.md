@@ -35,7 +35,8 @@ That prints:
 - `--best` is how many pairs to list, which is 10 by default. The widest margins come first.
 
 It exits with 2 for bad input, and 3 if it can't write. A million pairs take about half a second
-and 40 MB, and both grow with the number of pairs.
+and 40 MB, and both grow with the number of pairs. There's no limit on that number, so a plane
+that's too large runs out of memory, and saves nothing.
 
 ## What's proved
 
