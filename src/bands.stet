@@ -34,4 +34,9 @@ pub fn Band.at(self, index: Int) -> Frequency {
   @low + index * @step
 }
 
-pub fn Band.has(self, khz: Frequency) -> Bool { @low <= khz <= @high and (khz - @low) % @step == 0 }
+pub fn Band.has(self, khz: Frequency) -> Bool {
+  claim result == any index in 0..@count() { khz == @low + index * @step }
+
+  prove if @low <= khz <= @high { 0 <= (khz - @low) / @step < @count() }
+  @low <= khz <= @high and (khz - @low) % @step == 0
+}

@@ -1,7 +1,7 @@
 // Chooses the best clean pairs, which are those with the widest margins.
 import ./planes { Plane }
 import ./site { Frequency }
-import ./verdicts { Margin, interferes, is_right }
+import ./verdicts { Margin, interferes, is_right, one_verdict_is_right, right_both_ways }
 
 pub data Pair { f1: Frequency, f2: Frequency, margin: Margin }
 
@@ -12,11 +12,25 @@ fn is_listable(plane: Plane, f1: Frequency, f2: Frequency) -> Bool {
   f1 < f2 or (f1 > f2 and not has_mirror)
 }
 
+// A clean pair of two different candidates, with its true margin. The claims describe the list by
+// this, and not by `is_listable`, so that they'd notice if that left out too much.
 spec fn is_sound(plane: Plane, pair: Pair) -> Bool {
   plane.first.has(pair.f1)
     and plane.second.has(pair.f2)
     and pair.f1 != pair.f2
     and is_right(:clean(pair.margin), plane.site.carriers, pair.f1, pair.f2)
+}
+
+spec fn mirror(pair: Pair) -> Pair { Pair { f1: pair.f2, f2: pair.f1, margin: pair.margin } }
+
+// The widest margin comes first. Ties go to the lower f1, and then to the lower f2.
+spec fn ranks_above(a: Pair, b: Pair) -> Bool {
+  a.margin > b.margin or (a.margin == b.margin and (a.f1 < b.f1 or (a.f1 == b.f1 and a.f2 < b.f2)))
+}
+
+// Whether the pair is there, as it is or with its lower frequency first.
+spec fn includes(pairs: [Pair], pair: Pair) -> Bool {
+  pairs.has(pair) or (pair.f1 > pair.f2 and pairs.has(mirror(pair)))
 }
 
 // The pair at a place in the plane, if it's clean and may be listed.
@@ -34,8 +48,27 @@ fn contender_at(plane: Plane, x: Int, y: Int) -> Pair? {
   if is_listable(plane, pair.f1, pair.f2) { pair } else { none }
 }
 
+// Each sound pair has a place in the plane, and is a contender there if it may be listed.
+proof fn has_a_place(plane: Plane, pair: Pair) {
+  require is_sound(plane, pair), is_listable(plane, pair.f1, pair.f2)
+  claim any y in 0..plane.rows.size {
+    any x in 0..plane.rows[y].size { contender_at(plane, x, y) == pair }
+  }
+
+  spec x = (pair.f1 - plane.first.low) / plane.first.step
+  spec y = (pair.f2 - plane.second.low) / plane.second.step
+  prove 0 <= x < plane.first.count() and plane.first.at(x) == pair.f1
+  prove 0 <= y < plane.second.count() and plane.second.at(y) == pair.f2
+  one_verdict_is_right(plane.rows[y][x], :clean(pair.margin), plane.site.carriers, pair.f1, pair.f2)
+  prove contender_at(plane, x, y) == pair
+}
+
 fn contenders(plane: Plane) -> List<Pair> {
-  claim every pair in result { is_sound(plane, pair) }
+  claim every pair in result {
+    is_sound(plane, pair) and is_listable(plane, pair.f1, pair.f2)
+  }
+
+  claim result.all_distinct(pair => (pair.f1, pair.f2))
   claim every y in 0..plane.rows.size {
     every x in 0..plane.rows[y].size {
       if contender_at(plane, x, y) is some(pair) { result.has(pair) }
@@ -44,7 +77,17 @@ fn contenders(plane: Plane) -> List<Pair> {
 
   var pairs = List<Pair>()
   for y in 0..plane.rows.size {
+    invariant every pair in pairs { pair.f2 < plane.second.low + y * plane.second.step }
+    invariant pairs.all_distinct(pair => (pair.f1, pair.f2))
+
     for x in 0..plane.rows[y].size {
+      invariant every pair in pairs {
+        pair.f2 < plane.second.at(y)
+          or (pair.f2 == plane.second.at(y) and pair.f1 < plane.first.low + x * plane.first.step)
+      }
+
+      invariant pairs.all_distinct(pair => (pair.f1, pair.f2))
+
       if contender_at(plane, x, y) is some(pair) { pairs.push(pair) }
     }
   }
@@ -52,25 +95,42 @@ fn contenders(plane: Plane) -> List<Pair> {
   pairs
 }
 
-// The widest margin comes first. Ties go to the lower f1, and then to the lower f2.
 pub fn best_pairs(plane: Plane, count: Int) -> List<Pair> {
   require count >= 0
   claim every pair in result { is_sound(plane, pair) }
   claim every pair in result { not interferes(plane.site.carriers, pair.f1, pair.f2) }
   claim result.size <= count
-  claim every i in 1..result.size { result[i - 1].margin >= result[i].margin }
+  claim every i in 1..result.size { ranks_above(result[i - 1], result[i]) }
 
-  // A contender is only left out if the list is full of pairs that are at least as good.
-  claim every y in 0..plane.rows.size {
-    every x in 0..plane.rows[y].size {
-      if contender_at(plane, x, y) is some(pair) {
-        result.has(pair)
-          or (result.size == count and every listed in result { listed.margin >= pair.margin })
-      }
+  // No two frequencies are listed twice, either way round.
+  claim every j in 0..result.size {
+    every i in 0..j {
+      (result[i].f1, result[i].f2) != (result[j].f1, result[j].f2)
+        and (result[i].f1, result[i].f2) != (result[j].f2, result[j].f1)
+    }
+  }
+
+  // The higher frequency only comes first if the bands don't have the pair the other way round.
+  claim every pair in result {
+    pair.f1 < pair.f2 or not (plane.first.has(pair.f2) and plane.second.has(pair.f1))
+  }
+
+  // A sound pair is only left out if the list is full of pairs that rank above it.
+  claim every pair: Pair {
+    if is_sound(plane, pair) {
+      includes(result, pair)
+        or (result.size == count and every listed in result { ranks_above(listed, pair) })
     }
   }
 
   var pairs = contenders(plane)
+  prove every pair: Pair {
+    if is_sound(plane, pair) { includes(pairs, pair) }
+  } by {
+    right_both_ways(:clean(pair.margin), plane.site.carriers, pair.f1, pair.f2)
+    has_a_place(plane, if is_listable(plane, pair.f1, pair.f2) { pair } else { mirror(pair) })
+  }
+
   pairs.sort_by(pair => (-pair.margin, pair.f1, pair.f2))
   pairs.truncate(count)
   pairs
