@@ -30,6 +30,26 @@ test "it counts the pairs, and lists the best" with scenarios {
   })
 }
 
+test "each order has its own count" with scenarios {
+  stdout = """
+    Clean pairs: 11 of 35
+    Dirty at order 1: 5
+    Dirty at order 2: 4
+    Dirty at order 3: 3
+    Dirty at order 4: 10
+    Dirty at order 5: 2
+
+    Best  f1 kHz  f2 kHz  Margin kHz
+       1    1060    1070          38
+
+    """
+  with_tool(() => {
+    write_file("site", "1000 2\n2070 2\n4120 2\n")
+    result = run_command("site --first 1000:1060:10 --second 1030:1070:10 --best 1 -o map.ppm")
+    expect result == CommandResult { stdout }
+  })
+}
+
 test "a list that can't be read is refused" with scenarios {
   with_tool(() => {
     expect run_command("missing {band_options} -o map.ppm")

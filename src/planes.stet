@@ -34,10 +34,58 @@ pub data Tally {
   dirty_by_order: [Int; 5] = [0; 5],  // The first is for order 1.
 }
 
+spec fn clean_in(row: [Verdict]) -> Int { row.count(verdict => verdict is :clean(_)) }
+
+spec fn dirty_in(row: [Verdict], order: Int) -> Int {
+  row.count(verdict => verdict is :dirty(lowest) and lowest == order)
+}
+
+pub spec fn Plane.clean_count(self) -> Int { @rows.sum(row => clean_in(row)) }
+pub spec fn Plane.dirty_count(self, order: Int) -> Int { @rows.sum(row => dirty_in(row, order)) }
+
+// Whether this is the widest margin of any clean pair, or 0 if there's none.
+pub spec fn Plane.has_widest_margin(self, widest: Int) -> Bool {
+  is_limit = every row in @rows {
+    every verdict in row {
+      if verdict is :clean(margin) { margin <= widest }
+    }
+  }
+
+  is_reached = any row in @rows {
+    any verdict in row { verdict is :clean(margin) and margin == widest }
+  }
+
+  is_limit and (widest == 0 or is_reached)
+}
+
+pub spec fn Plane.has_tally(self, tally: Tally) -> Bool {
+  tally.clean == @clean_count()
+    and @has_widest_margin(tally.widest_margin)
+    and every order in 1..=5 { tally.dirty_by_order[order - 1] == @dirty_count(order) }
+}
+
+spec fn Tally.total(self) -> Int { @clean + @dirty_by_order.sum() }
+
 pub fn Plane.tally(self) -> Tally {
+  claim @has_tally(result)
+  claim result.total() == @first.count() * @second.count()  // Each pair is counted once.
+
   var tally = Tally {}
-  for row in @rows {
-    for verdict in row {
+  for y, row in @rows {
+    invariant tally.total() == y * @first.count()
+    invariant tally.clean == @rows[..y].sum(done => clean_in(done))
+    invariant every order in 1..=5 {
+      tally.dirty_by_order[order - 1] == @rows[..y].sum(done => dirty_in(done, order))
+    }
+
+    for x, verdict in row {
+      invariant tally.total() == y * @first.count() + x
+      invariant tally.clean == @rows[..y].sum(done => clean_in(done)) + clean_in(row[..x])
+      invariant every order in 1..=5 {
+        tally.dirty_by_order[order - 1]
+          == @rows[..y].sum(done => dirty_in(done, order)) + dirty_in(row[..x], order)
+      }
+
       match verdict {
         :clean(margin) => {
           tally.clean += 1

@@ -3,10 +3,28 @@ import unicode
 import ./planes { Plane, Tally }
 import ./ranking { Pair }
 
+spec fn clean_line(plane: Plane) -> [u8] {
+  "Clean pairs: {plane.clean_count()} of {plane.first.count() * plane.second.count()}\n"
+}
+
+// The lines for the orders up to this one.
+spec fn dirty_lines(plane: Plane, last: Int) -> [u8] {
+  if last <= 0 { return [] }
+  dirty_lines(plane, last - 1) + "Dirty at order {last}: {plane.dirty_count(last)}\n"
+}
+
 pub fn summary(plane: Plane, tally: Tally) -> Text {
+  proved require plane.has_tally(tally)
+  claim result == clean_line(plane) + dirty_lines(plane, 5)
+
   pairs = plane.first.count() * plane.second.count()
   var text = "Clean pairs: {tally.clean} of {pairs}\n"
-  for index, count in tally.dirty_by_order { text.add("Dirty at order {index + 1}: {count}\n") }
+  for index, count in tally.dirty_by_order {
+    invariant text == clean_line(plane) + dirty_lines(plane, index)
+
+    text.add("Dirty at order {index + 1}: {count}\n")
+  }
+
   text
 }
 
