@@ -30,6 +30,7 @@
 - A pair that's in the plane both ways round is listed once, with its lower frequency first.
 - Among equal margins, the lower f1 is listed first, and then the lower f2.
 - The brightest shade is the widest margin in that picture, so two pictures' shades don't compare.
+  A margin is shaded to the nearest 4096th of the widest.
 - If no pair is clean, the picture is still saved, and the exit code is 0.
 - The picture replaces any file of its name, except the list of carriers.
 - Only memory limits the plane's size.

@@ -1,7 +1,3 @@
-import ./verdicts { Margin }
-
-fn Pixel.brightness(self) -> Int { Int(@red) + Int(@green) + Int(@blue) }
-
 test "the ends of the scale are its own colours" {
   expect pixel_for(:clean(40), 40).css() == "#e6fff8"
   expect pixel_for(:clean(1), Int.max_value()).css() == "#0f3057"
@@ -24,4 +20,14 @@ test "each order is warm, and clearly brighter than the next" {
 test "a clean pixel is never warm" (a: Margin, b: Margin) {
   pixel = pixel_for(:clean(min(a, b)), max(a, b))
   expect pixel.blue > pixel.red
+}
+
+test "a shade is within 1 of the exact blend, in each of red, green and blue" {
+  for margin in 1..=10_007 {
+    shown = pixel_for(:clean(margin), 10_007)
+    exact = blend(F32(margin) / 10_007)
+    expect (Int(shown.red) - exact.red).abs() <= 1
+    expect (Int(shown.green) - exact.green).abs() <= 1
+    expect (Int(shown.blue) - exact.blue).abs() <= 1
+  }
 }

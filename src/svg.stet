@@ -113,7 +113,7 @@ fn clean_legend(tally: Tally) -> Html {
 
   var scale = List<Html>()
   for i in 0..=80 {
-    scale.push("<rect x='{3 * i}' y='46' width='3' height='18' fill='{shade(F32(i) / 80).css()}'/>")
+    scale.push("<rect x='{3 * i}' y='46' width='3' height='18' fill='{shade(i, 80).css()}'/>")
   }
 
   """
