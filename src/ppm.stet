@@ -1,11 +1,48 @@
 // Draws the plane as a binary PPM, with one pixel for each pair and nothing else.
-import ./palette { pixel_for }
+import ./palette { Pixel, pixel_for }
 import ./planes { Plane }
 
+spec fn header(width: Int, height: Int) -> [u8] { "P6\n{width} {height}\n255\n" }
+
+// Whether a reader finds this pixel after `index` others, in an image whose pixels begin at
+// `start`.
+spec fn has_pixel(image: [u8], start: Int, index: Int, pixel: Pixel) -> Bool {
+  at = start + 3 * index
+  0 <= at <= image.size - 3
+    and image[at] == pixel.red
+    and image[at + 1] == pixel.green
+    and image[at + 2] == pixel.blue
+}
+
 pub fn draw(plane: Plane, widest_margin: Int) -> List<u8> {
+  proved require plane.has_widest_margin(widest_margin)
+  spec width = plane.first.count()
+  spec height = plane.second.count()
+  spec start = header(width, height).size
+  claim header(width, height).is_prefix_of(result)
+  claim result.size == start + 3 * width * height
+  claim every y in 0..height {
+    every x in 0..width {
+      has_pixel(result, start, y * width + x, pixel_for(plane.rows[y][x], widest_margin))
+    }
+  }
+
   var image = copy "P6\n{plane.first.count()} {plane.second.count()}\n255\n".bytes
-  for row in plane.rows {
-    for verdict in row {
+  for y, row in plane.rows {
+    invariant image.size == start + 3 * (y * width) and header(width, height).is_prefix_of(image)
+    invariant every above in 0..y {
+      every x in 0..width {
+        has_pixel(image, start, above * width + x, pixel_for(plane.rows[above][x], widest_margin))
+      }
+    }
+
+    spec before = image
+    for x, verdict in row {
+      invariant image.size == before.size + 3 * x and before.is_prefix_of(image)
+      invariant every left in 0..x {
+        has_pixel(image, start, y * width + left, pixel_for(row[left], widest_margin))
+      }
+
       pixel = pixel_for(verdict, widest_margin)
       image.extend([pixel.red, pixel.green, pixel.blue])
     }
