@@ -1,6 +1,9 @@
 // These tests run the real main on a simulated machine.
 import codec
 import server/scenarios { CommandResult, read_file, read_file_bytes, run_command, write_file }
+import ./model { model_ranking, model_tints, model_verdict }
+import ./palette { shade }
+import ./samples { Few, FewCarriers, SmallBand }
 
 const band_options = "--first 1000:1020:10 --second 1020:1030:10"
 
@@ -127,5 +130,64 @@ test "a picture that can't be saved is an error" with scenarios {
   with_tool(() => {
     expect run_command("site {band_options} -o nowhere/map.ppm")
       == CommandResult { exit_code: 3, stderr }
+  })
+}
+
+// Each pair's verdict, row by row.
+fn model_verdicts(carriers: [(Int, Int)], first: [Int], second: [Int]) -> List<Text> {
+  second.flat_map(f2 => first.map(f1 => model_verdict(carriers, f1, f2)))
+}
+
+fn model_output(verdicts: [Text], best: [(Int, Int, Int)]) -> Text {
+  clean = verdicts.count(verdict => verdict.starts_with("clean"))
+  var text = "Clean pairs: {clean} of {verdicts.size}\n"
+  for order in 1..=5 {
+    text.add("Dirty at order {order}: {verdicts.count(verdict => verdict == "dirty {order}")}\n")
+  }
+
+  if best.is_empty() {
+    return text + "\nNo pair of two different frequencies is clean.\n"
+  }
+
+  text.add("\nBest  f1 kHz  f2 kHz  Margin kHz\n")
+  for index, (f1, f2, margin) in best {
+    text.add("{column(index + 1, 4)}{column(f1, 8)}{column(f2, 8)}{column(margin, 12)}\n")
+  }
+
+  text
+}
+
+fn column(number: Int, width: Int) -> Text { "{number}".pad_start(width) }
+
+// The pixels' colours in hex. Just the shades come from the program, and palette.tests has those.
+fn model_colors(verdicts: [Text]) -> List<Text> {
+  widest = verdicts.filter_map(verdict => verdict.strip_prefix("clean ")?.to_int()).max() else 0
+  verdicts.map(verdict => {
+    [kind, digits] = verdict.words().list() else panic("not a verdict")
+    number = digits.to_int() else panic("not a number")
+    if kind == "dirty" { model_tints[number - 1] } else { copy shade(number, widest).css()[1..] }
+  })
+}
+
+test "the output and the PPM match the model" (
+  site: FewCarriers,
+  first: SmallBand,
+  second: SmallBand,
+  runners_up: Few,
+) with scenarios {
+  carriers = site.map(carrier => carrier.numbers())
+  verdicts = model_verdicts(carriers, first.list(), second.list())
+  best = model_ranking(carriers, first.list(), second.list())
+  options = "--first {first.band()} --second {second.band()} --best {1 + runners_up}"
+
+  with_tool(() => {
+    write_file("site", carriers.map(((frequency, guard)) => "{frequency} {guard}\n").join(""))
+    expect run_command("site {options} -o map.ppm")
+      == CommandResult { stdout: model_output(verdicts, best.first_items(1 + runners_up)) }
+
+    image = read_file_bytes("map.ppm") else panic("it wasn't saved")
+    header = "P6\n{first.list().size} {second.list().size}\n255\n"
+    pixels = image.strip_prefix(header) else panic("the header is wrong")
+    expect pixels.chunks(3).map(pixel => codec.hex(pixel)) == model_colors(verdicts)
   })
 }

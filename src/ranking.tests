@@ -1,5 +1,6 @@
 import ./bands { Band }
-import ./model { model_verdict }
+import ./model { model_ranking }
+import ./samples { Few, SmallBand }
 import ./site { Carrier, Site }
 
 fn best_beside(frequency: Frequency, first: Band, second: Band, count: Size) -> List<Pair> {
@@ -29,27 +30,10 @@ test "a pair whose mirror isn't in the plane is listed, whichever frequency is h
   expect best_beside(1000, first, second, 99) == [Pair { f1: 1110, f2: 1100, margin: 78 }]
 }
 
-// These bands often overlap.
-data SmallBand { low: Low, steps: Few, step: Step }
-type Low = Int where 100 <= it <= 112
-type Few = Int where 0 <= it <= 6
-type Step = Int where 1 <= it <= 4
 type Nearby = Int where 70 <= it <= 140
 
-fn SmallBand.band(self) -> Band { Band { low: @low, high: @low + @steps * @step, step: @step } }
-fn SmallBand.list(self) -> List<Int> { List.filled_by(@steps + 1, i => @low + i * @step) }
-
 test "matches the model" (frequency: Nearby, first: SmallBand, second: SmallBand, count: Few) {
-  var clean = List<(Int, Int, Int)>()
-  for f1 in first.list() {
-    for f2 in second.list() {
-      ["clean", margin] = model_verdict([(frequency, 2)], f1, f2).words().list() else continue
-      if f1 == f2 or clean.any(seen => seen.1 == f2 and seen.2 == f1) { continue }
-      clean.push((-(margin.to_int() else panic("not a margin")), f1, f2))
-    }
-  }
-
   best = best_beside(frequency, first.band(), second.band(), count)
-  expect best.map(pair => (-pair.margin, Int(pair.f1), Int(pair.f2)))
-    == clean.sorted().first_items(count)
+  expect best.map(pair => (Int(pair.f1), Int(pair.f2), Int(pair.margin)))
+    == model_ranking([(frequency, 2)], first.list(), second.list()).first_items(count)
 }

@@ -1,0 +1,19 @@
+// Small inputs for tests to draw.
+import ./bands { Band }
+
+// These bands often overlap.
+pub data SmallBand { low: Low, steps: Few, step: Step }
+pub type Low = Int where 100 <= it <= 112
+pub type Few = Int where 0 <= it <= 6
+pub type Step = Int where 1 <= it <= 4
+
+pub fn SmallBand.band(self) -> Band { Band { low: @low, high: @low + @steps * @step, step: @step } }
+pub fn SmallBand.list(self) -> List<Int> { List.filled_by(@steps + 1, i => @low + i * @step) }
+
+// A carrier near a harmonic of those bands, where products of each order can hit it.
+pub data NearHarmonic { harmonic: Harmonic, offset: Offset, guard: Few }
+pub type Harmonic = Int where 1 <= it <= 5
+pub type Offset = Int where -20 <= it <= 40
+pub type FewCarriers = List<NearHarmonic> where 1 <= it.size <= 4
+
+pub fn NearHarmonic.numbers(self) -> (Int, Int) { (108 * @harmonic + @offset, @guard) }
