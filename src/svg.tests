@@ -1,7 +1,9 @@
 import codec
 import ./bands { Band }
+import ./model { model_margin, model_ranking, model_tints, model_verdict }
 import ./ppm
 import ./ranking { best_pairs }
+import ./samples { Few, FewCarriers, SmallBand }
 import ./site { Carrier, Frequency, Site, max_khz }
 import ./svg_reader { Element, Point, read_elements }
 
@@ -159,4 +161,116 @@ test "so is each label of a long band" {
   short = band_of(460_000, 10, 2)
   check_axes(long, short)
   check_axes(short, long)
+}
+
+fn plane_of(carriers: [(Int, Int)], first: SmallBand, second: SmallBand) -> Plane {
+  site = Site(carriers.map(((frequency, guard)) => Carrier { frequency, guard }))
+  Plane(site, first.band(), second.band())
+}
+
+// The centres of the circles of this radius, on the cells or else in the legend.
+fn Page.circles(self, radius: F64, in_legend: Bool) -> List<Point> {
+  circles = @all("circle").filter(circle => circle.number("r") == radius)
+  circles.map(circle => circle.place()).filter(place => (place.x > @bottom_right.x) == in_legend)
+}
+
+// Whether something is just to the left of a text, and level with it.
+fn is_key_for(point: Point, text: Element) -> Bool {
+  0 < text.place().x - point.x <= 30 and 0 <= text.place().y - point.y <= 18
+}
+
+test "the listed pairs are marked, and only the best is ringed" (
+  site: FewCarriers,
+  first: SmallBand,
+  second: SmallBand,
+  runners_up: Few,
+) {
+  carriers = site.map(carrier => carrier.numbers())
+  page = page_of(plane_of(carriers, first, second), 1 + runners_up)
+  ranking = model_ranking(carriers, first.list(), second.list())
+  best = ranking.first_items(1 + runners_up)
+  places = best.map(((f1, f2, _)) => {
+    page.middle_of((f1 - first.low) / first.step, (f2 - second.low) / second.step)
+  })
+
+  // The better pairs are drawn later, so that they're on top, and all are on top of the cells.
+  expect page.circles(2, in_legend: false) == places.reversed()
+  tags = page.elements.map(element => element.tag)
+  expect not tags[tags.find("circle") else tags.size..].has("path")
+
+  (f1, f2, margin) = best.first() else {
+    expect page.all("circle").is_empty()
+    return
+  }
+
+  expect page.circles(9, in_legend: false) == [places[0], places[0]]  // White, and then black.
+  expect page.circles(9, in_legend: true).any(ring => is_key_for(ring, page.text("Best pair")))
+  expect page.text("f1 = ").text == "f1 = {f1} kHz"
+  expect page.text("f2 = ").text == "f2 = {f2} kHz"
+  expect page.all("text").any(label => label.text == "Margin {margin} kHz")
+
+  if best.size == 1 {
+    expect not page.all("text").any(label => label.text.starts_with("The next"))
+  } else {
+    label = page.text("The next")
+    expect label.text == "The next {best.size - 1}"
+    expect page.circles(2, in_legend: true).any(mark => is_key_for(mark, label))
+  }
+}
+
+fn pairs_of(count: Int) -> Text {
+  if count == 1 { "1 pair" } else { "{count} pairs" }
+}
+
+test "each order's swatch has the colour of its cells, and its label counts them" (
+  site: FewCarriers,
+  first: SmallBand,
+  second: SmallBand,
+) {
+  carriers = site.map(carrier => carrier.numbers())
+  plane = plane_of(carriers, first, second)
+  page = page_of(plane)
+  verdicts = second.list().flat_map(f2 => first.list().map(f1 => model_verdict(carriers, f1, f2)))
+  painted = painted_cells(chart_of(plane), first.list().size, second.list().size)
+
+  for order in 1..=5 {
+    label = page.text("Order {order}:")
+    count = verdicts.count(verdict => verdict == "dirty {order}")
+    expect label.text == "Order {order}: {pairs_of(count)}"
+
+    swatches = page.all("rect").filter(rect => is_key_for(rect.place(), label))
+    expect swatches.map(swatch => swatch.attribute("fill")) == ["#{model_tints[order - 1]}"]
+    expect swatches[0].place().x > page.bottom_right.x
+    expect painted.chunks(3).map(cell => codec.hex(cell) == model_tints[order - 1])
+      == verdicts.map(verdict => verdict == "dirty {order}")
+  }
+}
+
+test "the scale goes evenly from 0 to the widest margin" (
+  site: FewCarriers,
+  first: SmallBand,
+  second: SmallBand,
+) {
+  carriers = site.map(carrier => carrier.numbers())
+  page = page_of(plane_of(carriers, first, second))
+  margins =
+    second.list().flat_map(f2 => first.list().filter_map(f1 => model_margin(carriers, f1, f2)))
+  strips = page.all("rect").filter(rect => rect.number("width") == 3)
+  widest = margins.max() else {
+    expect strips.is_empty() and page.text("No pair").text == "No pair is clean"
+    return
+  }
+
+  expect page.text("Clean:").text == "Clean: {pairs_of(margins.size)}"
+  expect strips.size == 81
+  left = strips[0].place().x
+  for i, strip in strips {
+    expect strip.place().x == left + F64(3 * i)
+    expect strip.attribute("fill")
+      == if i == 0 { "#0f3057" } else { pixel_for(:clean(i), 80).css() }
+  }
+
+  expect page.text("0").place().x == left
+  end = page.text("{widest} kHz")
+  expect end.place().x == left + 3 * 81 and end.attribute("text-anchor") == "end"
 }
