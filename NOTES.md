@@ -27,6 +27,8 @@
   A fraction such as 12.5 is refused, and never rounded.
 - A list with no carriers is refused, since it's likely a mistake and there'd be no margin to show.
   Carriers may come in any order, repeat or overlap.
+- A line ends with LF, CR LF or CR. A comment that has any other line break, such as a form feed or
+  U+2028, is refused, since an editor may show what follows it as a carrier.
 - A pair that's in the plane both ways round is listed once, with its lower frequency first.
 - Among equal margins, the lower f1 is listed first, and then the lower f2.
 - The brightest shade is the widest margin in that picture, so two pictures' shades don't compare.

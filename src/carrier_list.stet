@@ -2,10 +2,11 @@
 // a comment.
 import ./site { Carrier, Site, parse_frequency, parse_guard }
 
-pub table Problem | message: Str {
-  not_two_numbers | "expected a frequency and a guard, such as \"154250 12\""
-  bad_frequency   | "the frequency has to be a whole number of kHz, from 1 to 10^18"
-  bad_guard       | "the guard has to be a whole number of kHz, from 0 to 10^18"
+pub table Problem  | message: Str {
+  not_two_numbers  | "expected a frequency and a guard, such as \"154250 12\""
+  bad_frequency    | "the frequency has to be a whole number of kHz, from 1 to 10^18"
+  bad_guard        | "the guard has to be a whole number of kHz, from 0 to 10^18"
+  break_in_comment | "the comment has an unusual kind of line break, which could hide a carrier"
 }
 
 pub type ListError = bad_line(number: Int, Problem) | no_carriers
@@ -17,9 +18,17 @@ pub fn ListError.message(self) -> Text {
   }
 }
 
+// Unicode's line breaks, besides CR and LF. Only some editors start a new line at one, so we can't
+// tell whether what follows it is still meant as a comment.
+const unusual_breaks: List<Text> = ["\u{b}", "\u{c}", "\u{85}", "\u{2028}", "\u{2029}"]
+
 // Returns none for a line that's blank or only a comment.
 fn parse_line(line: Str) -> Carrier? {
-  (content, _) = line.cut('#')
+  (content, comment) = line.cut('#')
+  if comment is some(words) and unusual_breaks.any(mark => words.contains(mark)) {
+    fail Problem.break_in_comment
+  }
+
   if content.is_blank() { return none }
 
   [frequency, guard] = content.words().list() else fail Problem.not_two_numbers

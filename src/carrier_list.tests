@@ -12,6 +12,16 @@ test "any kind of line ending ends a comment" {
   expect parse("\u{feff}1000 10 # fire{end}2000 0{end}").carriers == two_carriers
 }
 
+test "a comment can't hide a carrier behind an unusual line break" {
+  mark = each("\u{b}", "\u{c}", "\u{85}", "\u{2028}", "\u{2029}")
+  expect parse("500 1\n{each("", "1000 10 ")}# fire{mark}2000 0\n") fails :bad_line(
+    2,
+    :break_in_comment,
+  )
+  expect parse("1000 10{mark}2000 0\n") fails :bad_line(1, :not_two_numbers)
+  expect parse("1000 10\n{mark}\n2000 0\n").carriers == two_carriers
+}
+
 test "a bad line is refused by its number" {
   expect parse("1000 10\r\n\r\n{each("2000", "2000 5 5", "2000,5")}") fails :bad_line(
     3,
