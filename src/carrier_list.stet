@@ -22,8 +22,43 @@ pub fn ListError.message(self) -> Text {
 // tell whether what follows it is still meant as a comment.
 const unusual_breaks: List<Text> = ["\u{b}", "\u{c}", "\u{85}", "\u{2028}", "\u{2029}"]
 
+// The claims' view of a list. Every CR and every LF ends a line, so CR LF adds an empty one.
+spec fn written_lines(text: [u8]) -> List<List<u8>> {
+  text.split_where(byte => byte == '\r' or byte == '\n')
+}
+
+spec fn without_mark(text: [u8]) -> [u8] {
+  if text.starts_with("\u{feff}") { text[3..] } else { text }
+}
+
+spec fn is_only_comment(line: [u8]) -> Bool {
+  every char in utf8_chars(line.cut('#').0) { is_blank_char(char) }
+}
+
+spec fn states(line: [u8], carrier: Carrier) -> Bool {
+  words = line.cut('#').0.word_list()
+  words.size == 2
+    and parsed_int(words[0]) is some(frequency)
+    and frequency == carrier.frequency
+    and parsed_int(words[1]) is some(guard)
+    and guard == carrier.guard
+}
+
+spec fn may_hide_a_line(line: [u8]) -> Bool {
+  line.cut('#').1 is some(comment) and any mark in unusual_breaks { comment.contains(mark) }
+}
+
+spec fn is_understood(line: [u8]) -> Bool {
+  not may_hide_a_line(line)
+    and (is_only_comment(line) or any carrier: Carrier { states(line, carrier) })
+}
+
 // Returns none for a line that's blank or only a comment.
 fn parse_line(line: Str) -> Carrier? {
+  claim succeeds == is_understood(line)
+  claim if succeeds { (result is none) == is_only_comment(line) }
+  claim if succeeds and result is some(carrier) { states(line, carrier) }
+
   (content, comment) = line.cut('#')
   if comment is some(words) and unusual_breaks.any(mark => words.contains(mark)) {
     fail Problem.break_in_comment
@@ -38,13 +73,82 @@ fn parse_line(line: Str) -> Carrier? {
   }
 }
 
-pub fn parse(text: Str) -> Site {
-  var carriers = List<Carrier>()
+const line_ends = ascii_set("\r\n")
 
-  // Spreadsheets begin a file with a byte-order mark, and some end its lines with just a CR, which
-  // would let a comment swallow the carriers after it.
-  plain = text.trim_prefix("\u{feff}").replace("\r\n", "\n").replace("\r", "\n")
-  for index, line in plain.lines() {
+proof fn first_line_ends_at(text: [u8], end: Int) {
+  require 0 <= end < text.size, text[end] == '\r' or text[end] == '\n'
+  require every i in 0..end { text[i] != '\r' and text[i] != '\n' }
+  claim written_lines(text) == [text[..end]] + written_lines(text[end + 1..])
+}
+
+// Some spreadsheets end a line with just a CR. `Str.lines` doesn't split there, which would let a
+// comment swallow the carriers after it.
+fn split_lines(text: Str) -> List<Str> {
+  claim every line in written_lines(text) {
+    line.size == 0 or any found in result { found == line }
+  }
+
+  claim every found in result { written_lines(text).has(found) }
+
+  var lines = List<Str>(), rest = text
+  while rest.find_in(line_ends) is some(end) {
+    invariant every line in written_lines(text) {
+      line.size == 0 or written_lines(rest).has(line) or any found in lines { found == line }
+    }
+
+    invariant every found in lines { written_lines(text).has(found) }
+    invariant every line in written_lines(rest) { written_lines(text).has(line) }
+
+    proof first_line_ends_at(rest, end)
+    lines.push(rest[..end])
+    is_cr_lf = rest[end..].starts_with("\r\n")
+    rest = rest[end + 1..]
+    if is_cr_lf {
+      proof first_line_ends_at(rest, 0)
+      rest = rest[1..]
+    }
+  }
+
+  prove written_lines(rest) == [rest]
+  lines.push(rest)
+  lines
+}
+
+pub fn parse(text: Str) -> Site {
+  spec lines = written_lines(without_mark(text))
+
+  // No carrier is left out, and none is made up.
+  claim if succeeds {
+    every line in lines {
+      is_only_comment(line) or any carrier in result.carriers { states(line, carrier) }
+    }
+  }
+
+  claim if succeeds {
+    every carrier in result.carriers {
+      any line in lines { states(line, carrier) }
+    }
+  }
+
+  claim succeeds
+    == ((every line in lines { is_understood(line) })
+      and any line in lines { not is_only_comment(line) })
+
+  // Spreadsheets begin a file with a byte-order mark.
+  pieces = split_lines(text.trim_prefix("\u{feff}"))
+  prove text.trim_prefix("\u{feff}") == without_mark(text)
+
+  var carriers = List<Carrier>()
+  for index, line in pieces {
+    invariant every done in pieces[..index] { is_understood(done) }
+    invariant every done in pieces[..index] {
+      is_only_comment(done) or any carrier in carriers { states(done, carrier) }
+    }
+
+    invariant every carrier in carriers {
+      any source in lines { states(source, carrier) and not is_only_comment(source) }
+    }
+
     parsed = parse_line(line) catch problem { fail ListError.bad_line(index + 1, problem) }
     if parsed is some(carrier) { carriers.push(carrier) }
   }
