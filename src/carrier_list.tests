@@ -47,6 +47,63 @@ test "every carrier that's written is read" (first: Carrier, rest: List<Carrier>
   expect parse(text).carriers == Site(carriers).carriers
 }
 
+table Ending | chars: Str {
+  lf         | "\n"
+  cr_lf      | "\r\n"
+  cr         | "\r"
+}
+
+table Spacing | chars: Str {
+  nothing     | ""
+  space       | " "
+  mixed       | "\t  "
+}
+
+table Comment  | chars: Str {
+  absent       | ""
+  bare         | "#"
+  like_carrier | "# 3000 5"
+  wordy        | "#Tour Saint-Rémy # 2 → pager"
+}
+
+data Line { carrier: Carrier?, spacing: Spacing, comment: Comment, ending: Ending }
+
+fn Line.content(self) -> Text {
+  gap = @spacing.chars
+  numbers = @carrier.map(carrier => "{carrier.frequency}{gap} {carrier.guard}{gap}") else ""
+  "{gap}{numbers}{@comment.chars}"
+}
+
+fn text_of(lines: [Line]) -> Text {
+  lines.map(line => line.content() + line.ending.chars).join("")
+}
+
+test "every carrier is read, among comments, blank lines and mixed line endings" (
+  has_mark: Bool,
+  lines: List<Line>,
+  unended: Line,
+) {
+  text = "{if has_mark { "\u{feff}" } else { "" }}{text_of(lines)}{unended.content()}"
+  carriers = (lines + [unended]).filter_map(line => line.carrier)
+  if carriers.is_empty() {
+    expect parse(text) fails :no_carriers
+  } else {
+    expect parse(text).carriers == Site(carriers).carriers
+  }
+}
+
+test "a bad line among them is refused by its number" (before: List<Line>, after: List<Line>) {
+  // A CR and then an empty line's LF make one CR LF.
+  start = text_of(before)
+  expected = 1 + start.count("\r") + start.count("\n") - start.count("\r\n")
+  _ = parse("{start}2000 12.5\n{text_of(after)}") catch problem {
+    expect problem == :bad_line(expected, :bad_guard)
+    return
+  }
+
+  panic("it was accepted")
+}
+
 test "any text is read or refused, without a panic" (text: Text) {
   _ = parse(text) catch _ { return }
 }
