@@ -46,6 +46,15 @@ fn read_site(file: cli.File) -> Site {
 }
 
 fn run(options: Options) {
+  // The picture is never saved over the list of carriers, and nothing else is written.
+  claim before io.save_or_print(out, _) {
+    any io.is_same_file(input, output) returned is_same {
+      not is_same and input == options.carriers.path() and out == output
+    }
+  }
+
+  claim never uses files except [files.read, io.is_same_file, io.save_or_print]
+
   format =
     format_of(options.out.text()) else fail Failure.bad_input("--out has to end in .svg or .ppm")
 

@@ -91,6 +91,24 @@ test "it says when there's no pair to list" with scenarios {
   })
 }
 
+test "the picture is saved even then, and replaces a file of its name" with scenarios {
+  with_tool(() => {
+    write_file("map.ppm", "an older picture, which is longer")
+    expect run_command("site --first 1000:1000:1 --second 1020:1020:1 -o map.ppm").exit_code == 0
+    expect read_file_bytes("map.ppm") == concat(["P6\n1 1\n255\n", [0xff, 0xe0, 0x66]])
+  })
+}
+
+test "the chart marks the pairs that are printed" with scenarios {
+  with_tool(() => {
+    result = run_command("site --first 1100:1200:10 --second 1300:1400:10 --best 3 -o map.svg")
+    ["1", f1, f2, margin] = result.stdout.lines()[8].words().list() else panic("no best pair")
+    chart = read_file("map.svg") else panic("it wasn't saved")
+    expect chart.contains(each(">f1 = {f1} kHz<", ">f2 = {f2} kHz<", ">Margin {margin} kHz<"))
+    expect chart.contains(">The next 2<")
+  })
+}
+
 test "a PPM has a pixel for each pair, row by row" with scenarios {
   with_tool(() => {
     expect run_command("site {band_options} -o map.PPM").exit_code == 0

@@ -11,6 +11,8 @@ const legend_width = 290
 const ink = "#dfe6ee"
 
 pub fn draw(plane: Plane, tally: Tally, best: [Pair]) -> Text {
+  proved require plane.has_tally(tally)
+
   across = Axis(plane.first)
   down = Axis(plane.second)
   left = down.label_width() + 56

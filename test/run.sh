@@ -26,5 +26,18 @@ expect_text out 'Clean pairs: 2 of 6'
 expect_exit 2 "$PROGRAM" missing --first 1000:1020:10 --second 1020:1030:10 -o map.ppm
 expect_text err 'no such file or folder'
 
+ln -s site soft.ppm
+ln site hard.ppm
+for link in soft.ppm hard.ppm; do
+  expect_exit 2 "$PROGRAM" site --first 1000:1020:10 --second 1020:1030:10 -o "$link"
+  expect_text err 'would overwrite the list of carriers'
+done
+[ "$(cat site)" = '1000 2' ]
+
+if [ -c /dev/full ]; then
+  expect_exit 3 sh -c '"$PROGRAM" site --first 1:1:1 --second 2:2:1 -o map.ppm > /dev/full'
+  expect_text err 'the output is incomplete'
+fi
+
 expect_exit 0 "$PROGRAM" --help
 expect_text out usage
