@@ -37,6 +37,5 @@ pub fn Band.at(self, index: Int) -> Frequency {
 pub fn Band.has(self, khz: Frequency) -> Bool {
   claim result == any index in 0..@count() { khz == @low + index * @step }
 
-  prove if @low <= khz <= @high { 0 <= (khz - @low) / @step < @count() }
   @low <= khz <= @high and (khz - @low) % @step == 0
 }

@@ -96,7 +96,6 @@ fn split_lines(text: Str) -> List<Str> {
       line.size == 0 or written_lines(rest).has(line) or any found in lines { found == line }
     }
 
-    invariant every found in lines { written_lines(text).has(found) }
     invariant every line in written_lines(rest) { written_lines(text).has(line) }
 
     proof first_line_ends_at(rest, end)

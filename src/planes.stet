@@ -72,6 +72,7 @@ pub fn Plane.tally(self) -> Tally {
 
   var tally = Tally {}
   for y, row in @rows {
+    // The tally is of the rows above.
     invariant tally.total() == y * @first.count()
     invariant tally.clean == @rows[..y].sum(done => clean_in(done))
     invariant every order in 1..=5 {
@@ -79,6 +80,7 @@ pub fn Plane.tally(self) -> Tally {
     }
 
     for x, verdict in row {
+      // It's of those, and of this row as far as x.
       invariant tally.total() == y * @first.count() + x
       invariant tally.clean == @rows[..y].sum(done => clean_in(done)) + clean_in(row[..x])
       invariant every order in 1..=5 {

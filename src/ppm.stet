@@ -30,6 +30,8 @@ pub fn draw(plane: Plane, widest_margin: Int) -> List<u8> {
   var image = copy "P6\n{plane.first.count()} {plane.second.count()}\n255\n".bytes
   for y, row in plane.rows {
     invariant image.size == start + 3 * (y * width) and header(width, height).is_prefix_of(image)
+
+    // The rows above are in place.
     invariant every above in 0..y {
       every x in 0..width {
         has_pixel(image, start, above * width + x, pixel_for(plane.rows[above][x], widest_margin))

@@ -1,7 +1,7 @@
 // Chooses the best clean pairs, which are those with the widest margins.
 import ./planes { Plane }
 import ./site { Frequency }
-import ./verdicts { Margin, interferes, is_right, one_verdict_is_right, right_both_ways }
+import ./verdicts { Margin, interferes, is_right, one_verdict_is_right }
 
 pub data Pair { f1: Frequency, f2: Frequency, margin: Margin }
 
@@ -57,10 +57,7 @@ proof fn has_a_place(plane: Plane, pair: Pair) {
 
   spec x = (pair.f1 - plane.first.low) / plane.first.step
   spec y = (pair.f2 - plane.second.low) / plane.second.step
-  prove 0 <= x < plane.first.count() and plane.first.at(x) == pair.f1
-  prove 0 <= y < plane.second.count() and plane.second.at(y) == pair.f2
   one_verdict_is_right(plane.rows[y][x], :clean(pair.margin), plane.site.carriers, pair.f1, pair.f2)
-  prove contender_at(plane, x, y) == pair
 }
 
 fn contenders(plane: Plane) -> List<Pair> {
@@ -77,16 +74,12 @@ fn contenders(plane: Plane) -> List<Pair> {
 
   var pairs = List<Pair>()
   for y in 0..plane.rows.size {
-    invariant every pair in pairs { pair.f2 < plane.second.low + y * plane.second.step }
-    invariant pairs.all_distinct(pair => (pair.f1, pair.f2))
-
     for x in 0..plane.rows[y].size {
+      // The pairs so far are from earlier places, so this one is new.
       invariant every pair in pairs {
         pair.f2 < plane.second.at(y)
           or (pair.f2 == plane.second.at(y) and pair.f1 < plane.first.low + x * plane.first.step)
       }
-
-      invariant pairs.all_distinct(pair => (pair.f1, pair.f2))
 
       if contender_at(plane, x, y) is some(pair) { pairs.push(pair) }
     }
@@ -124,10 +117,11 @@ pub fn best_pairs(plane: Plane, count: Int) -> List<Pair> {
   }
 
   var pairs = contenders(plane)
+
+  // A sound pair that may not be listed has a mirror image that may.
   prove every pair: Pair {
     if is_sound(plane, pair) { includes(pairs, pair) }
   } by {
-    right_both_ways(:clean(pair.margin), plane.site.carriers, pair.f1, pair.f2)
     has_a_place(plane, if is_listable(plane, pair.f1, pair.f2) { pair } else { mirror(pair) })
   }
 

@@ -111,10 +111,6 @@ pub proof fn one_verdict_is_right(a: Verdict, b: Verdict, carriers: [Carrier], f
   claim a == b
 }
 
-pub proof fn right_both_ways(verdict: Verdict, carriers: [Carrier], f1: Int, f2: Int) {
-  claim is_right(verdict, carriers, f1, f2) == is_right(verdict, carriers, f2, f1)
-}
-
 pub proof fn swapping_keeps_the_verdict(site: Site, a: Frequency, b: Frequency) {
   claim judge(site, a, b) == judge(site, b, a)
 }
