@@ -40,17 +40,44 @@ that's too large runs out of memory, and saves nothing.
 
 ## What's proved
 
-For any carriers, once they've been read, and any bands:
+These hold for any list and any bands, whenever the run gets that far. That it does isn't proved,
+since a plane can be too large for memory.
+
+**The list of carriers.** Each line that isn't blank or just a comment gives a carrier with that
+line's two numbers, and there are no other carriers. A list is accepted exactly when it has such a
+line, and all its lines are understood. The proof starts from the file's text.
+
+**The verdicts.**
 - A pair is clean exactly when no product up to fifth order falls within a guard.
 - The verdict for (a, b) is the verdict for (b, a), with the same margin or order.
 - A dirty pair's order is the smallest that hits, and a clean pair's margin is exact.
 - The plane has every candidate pair, and each place in it holds that pair's verdict.
-- Each pair that's chosen as best is clean, comes from the two bands and has two different
-  frequencies. They're in order of margin, and no eligible pair with a wider margin is passed over.
+
+**The counts.** The six lines of counts give the plane's clean pairs, and its dirty pairs of each
+order, and those add up to all its pairs.
+
+**The best pairs.** This is proved of the chosen list, and not of the table that shows it.
+- Each is clean, comes from the two bands, and has two different frequencies and its exact margin.
+- The widest margin comes first. Ties go to the lower f1, and then to the lower f2.
+- No pair is listed twice, either way round. The higher frequency only comes first if the bands
+  don't have that pair the other way round.
+- Any other clean pair of two different candidates is only left out if the list is full of pairs
+  that come before it.
+
+**The picture.**
+- A PPM has the right header and size. Each pixel has the colour of its own pair's verdict, with the
+  first frequency across and the second down.
+- A dirty pair never has a clean pair's colour, each order has its own, and a wider margin is never
+  darker. This rests on tables of colours, which are checked whenever the program is built.
+- It's only saved once the system has said that its file isn't the list of carriers, and no other
+  file is written.
 
 ## What's only tested
 
-- Reading the carriers and the options, counting the pairs, and printing.
-- Which pairs are eligible to be best, which is all but shared frequencies and mirror images, the
-  order of ties, and that none is listed twice.
-- The colours, and writing the plane as a PPM or an SVG.
+- Reading the options and the file, passing them on to the proved parts, and saving and printing
+  what those make. Whole runs are compared with a slow model of the spec, on generated sites.
+- The table of best pairs, the exit codes and the messages, including a bad line's number.
+- Which unusual line breaks are refused in a comment.
+- The actual colours, and how quickly the shade brightens with the margin.
+- All of the SVG. Tests read back its cells, axis labels, marks, swatches and scale, and check where
+  each one is on the page. They don't render it.
