@@ -163,6 +163,13 @@ test "so is each label of a long band" {
   check_axes(short, long)
 }
 
+test "the first label above isn't cut off when the labels beside are short" {
+  first = band_of(999_999_999_999_999_000, 1, 1000)
+  page = page_of(Plane(Site([Carrier { frequency: 1000, guard: 2 }]), first, band_of(1, 1, 9)))
+  label = page.text("999999999999999000")
+  expect label.place().x >= digit_width * F64(label.text.size) / 2
+}
+
 fn plane_of(carriers: [(Int, Int)], first: SmallBand, second: SmallBand) -> Plane {
   site = Site(carriers.map(((frequency, guard)) => Carrier { frequency, guard }))
   Plane(site, first.band(), second.band())
