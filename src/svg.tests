@@ -105,6 +105,20 @@ fn index_in(band: Band, label: Element) -> Int {
 
 const digit_width = 8.3  // This is the widest among the usual sans-serif fonts, at 13 px.
 
+// Where a level text begins and ends on the page, if each character is as wide as a digit.
+fn span_of(text: Element) -> (F64, F64) {
+  width = digit_width * F64(text.text.size)
+  start = match text.attribute("text-anchor") {
+    "middle" => text.place().x - width / 2
+    "end" => text.place().x - width
+    else => text.place().x
+  }
+
+  (start, start + width)
+}
+
+fn has_number(text: Element) -> Bool { text.text.words().any(word => word[0].is_digit()) }
+
 fn check_axes(first: Band, second: Band) {
   page = page_of(Plane(Site([Carrier { frequency: 1000, guard: 2 }]), first, second))
   numbers = page.all("text").filter(label => label.text.to_int() is not none)
@@ -140,6 +154,12 @@ fn check_axes(first: Band, second: Band) {
   for point in page.elements.map(element => element.place()) + [page.bottom_right] {
     expect 0 <= point.x < root.number("width") and 0 <= point.y < root.number("height")
   }
+
+  // A number that's cut off would read as another number.
+  for text in page.all("text").filter(has_number) {
+    (start, end) = span_of(text)
+    expect 0 <= start and end <= root.number("width")
+  }
 }
 
 // Bands of any frequency and step, whose high end needn't be a candidate.
@@ -161,6 +181,13 @@ test "so is each label of a long band" {
   short = band_of(460_000, 10, 2)
   check_axes(long, short)
   check_axes(short, long)
+}
+
+test "every number fits on the page, however many digits each band has" {
+  long = band_of(10.pow(each(3..=18)) - 500, 1, 501)
+  single = band_of(10.pow(each(0..=18)), 1, 1)
+  check_axes(long, single)
+  check_axes(single, long)
 }
 
 test "the first label above isn't cut off when the labels beside are short" {
