@@ -15,7 +15,9 @@ pub fn draw(plane: Plane, tally: Tally, best: [Pair]) -> Text {
 
   across = Axis(plane.first)
   down = Axis(plane.second)
-  left = down.label_width() + 56
+
+  // The labels above can overhang each end of the plane by half their width.
+  left = max(across.label_width() / 2, down.label_width() + 56)
   legend_left = across.length() + max(across.label_width() / 2, 36)
   width = left + legend_left + legend_width
   height = header_height + down.length() + 32
