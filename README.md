@@ -8,6 +8,9 @@ of an existing carrier. Its **margin** is the distance from its nearest product 
 pairs go from dark blue to white as the margin grows. Dirty ones show the lowest order that hits,
 from yellow for the first through orange and red to plum for the fifth.
 
+Clean means no more than that. It doesn't cover mixes of a new transmitter with an existing carrier,
+or what the two new ones do to each other.
+
 ## Running it
 
     stet release -o out/clearance
@@ -35,8 +38,9 @@ That prints:
 - `--best` is how many pairs to list, which is 10 by default. The widest margins come first.
 
 It exits with 2 for bad input, and 3 if it can't write. A million pairs take about half a second
-and 40 MB, and both grow with the number of pairs. There's no limit on that number, so a plane
-that's too large runs out of memory, and saves nothing.
+and 40 to 60 MB, and both grow with the number of pairs. There's no limit on that number, so a plane
+that's too large runs out of memory, and saves nothing. It then exits with 102, unless the system
+kills it first.
 
 ## What's proved
 
@@ -45,7 +49,8 @@ since a plane can be too large for memory.
 
 **The list of carriers.** Each line that isn't blank or just a comment gives a carrier with that
 line's two numbers, and there are no other carriers. A list is accepted exactly when it has such a
-line, and all its lines are understood. The proof starts from the file's text.
+line, each of those has just a frequency and a guard that are in range, and no comment has an
+unusual line break. The proof starts from the file's text.
 
 **The verdicts.**
 - A pair is clean exactly when no product up to fifth order falls within a guard.
@@ -67,10 +72,10 @@ order, and those add up to all its pairs.
 **The picture.**
 - A PPM has the right header and size. Each pixel has the colour of its own pair's verdict, with the
   first frequency across and the second down.
-- A dirty pair never has a clean pair's colour, each order has its own, and a wider margin is never
-  darker. This rests on tables of colours, which are checked whenever the program is built.
-- It's only saved once the system has said that its file isn't the list of carriers, and no other
-  file is written.
+- In a PPM, a dirty pair never has a clean pair's colour, each order has its own, and a wider margin
+  is never darker. This rests on tables of colours, which are checked whenever the program is built.
+- Either kind of picture is only saved once the system has said that its file isn't the list of
+  carriers, and nothing else is saved.
 
 ## What's only tested
 
@@ -78,6 +83,6 @@ order, and those add up to all its pairs.
   what those make. Whole runs are compared with a slow model of the spec, on generated sites.
 - The table of best pairs, the exit codes and the messages, including a bad line's number.
 - Which unusual line breaks are refused in a comment.
-- The actual colours, and how quickly the shade brightens with the margin.
+- The actual colours, and that the shade does brighten with the margin.
 - All of the SVG. Tests read back its cells, axis labels, marks, swatches and scale, and check where
-  each one is on the page. They don't render it.
+  each one is on the page, and that no number runs off its sides. They don't render it.
