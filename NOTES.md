@@ -1,29 +1,7 @@
 # Notes
 
 ## Open questions about the spec
-- **Is a guard's width on each side of its carrier, or in all?** We take it as on each side, with
-  its edges inside it, which is the safer reading. A carrier at 1000 with a guard of 10 is hit by
-  anything from 990 to 1010.
-- **May the two new transmitters share a frequency?** The spec's rule only protects the existing
-  carriers, so such a pair can be clean, and the picture shows it as clean. But it's never listed as
-  best. No other spacing between the two is asked for, so where the bands overlap, the best pairs
-  can be one step apart, even if that's 1 kHz. The alternative is an option for the least spacing.
-- **May one new transmitter's harmonic land on the other?** The spec allows it, and the ranking can
-  favour it. On examples/hilltop.txt with `--first 140000:150000:25 --second 280000:300000:25`, all
-  ten best pairs have f2 = 2·f1. The alternative is to give the new pair guards too.
-- **Do mixes of a new transmitter with an existing carrier count?** We follow the spec, whose
-  products are of the new pair alone. So README.md's best pair is clean, though 2·153200 − 153890
-  is 152510, which is within the guard of the pager at 152480. Counting such mixes would leave far
-  fewer pairs clean.
-- **Should a plane's size have a limit?** The spec gives none, so there's none, and no warning.
-  `--first 136000:174000:5 --second 400000:470000:5` takes about a minute and 5.5 GB, and steps of 1
-  would need 25 times that. The alternative is to refuse at once above a size that the owner picks.
-- **Must the list's last line be ended?** We accept one that isn't, since many editors save it so.
-  But then a file that's cut short at `153890 2`, in place of `153890 25`, gives a narrower guard
-  with no warning. Refusing it would catch that, though not a cut between lines.
-- **May the chart's marks hide pairs?** They're drawn on top, 5 px wide, and a cell can be 1 px. So
-  on a crowded site a long `--best` list covers dirty cells, and dots that touch run together. The
-  alternative is to mark only the first few. A PPM has no marks.
+None.
 
 ## Rules that must always hold
 1. A pair is clean exactly when no product m·f1 + n·f2, with |m| + |n| from 1 to 5, falls within
@@ -35,14 +13,31 @@
 6. Each pixel shows the verdict of its own pair, with the first frequency across and the second
    down, and a dirty pixel never has a clean pixel's colour.
 7. No carrier is left out: a line that can't be understood stops the run.
+8. A plane within the limit of `--max-pairs` is never refused for its size, and one beyond it is
+   always refused, with nothing saved.
+9. The limit never changes an answer: a run that's allowed prints and saves the same, whatever the
+   limit is.
+10. Every mark on the plane stands on one of the first ten listed pairs, and each of those has its
+    mark.
 
 ## Other rules
+- A guard is on each side of its carrier, with its edges included. A carrier at 1000 with a guard of
+  10 is hit by anything from 990 to 1010.
+- "Clean" means what SPEC.md says. Mixes with existing carriers don't change it, and nor do the new
+  pair's spacing and their harmonics on each other.
+- Two equal frequencies may be clean, but are never listed.
+- A plane's size is its first candidates times its second candidates. One that's beyond the limit is
+  refused before any pair is judged, with exit code 2, nothing on standard output, and one line on
+  standard error that gives the two numbers of candidates and the limit.
+- `--max-pairs` and `--best` take a whole number from 1 to 2^63 − 1. Anything else is bad input.
+- The chart's legend counts the dots that are drawn, so it says "The next 9" at most.
 - A band's candidates are LOW, LOW + STEP and so on. HIGH is one only if a step lands on it.
 - Frequencies and steps go from 1 to 10^18 kHz, and guards from 0, so that the arithmetic is exact.
   A fraction such as 12.5 is refused, and never rounded.
 - A list with no carriers is refused, since it's likely a mistake and there'd be no margin to show.
   Carriers may come in any order, repeat or overlap.
 - A list has to be UTF-8, even in its comments.
+- A list's last line needn't be ended.
 - A line ends with LF, CR LF or CR. A comment that has any other line break, such as a form feed or
   U+2028, is refused, since an editor may show what follows it as a carrier.
 - A pair that's in the plane both ways round is listed once, with its lower frequency first.
