@@ -4,7 +4,7 @@ import io
 import system
 import ./bands { Band }
 import ./carrier_list
-import ./planes { Plane }
+import ./planes { Plane, is_within_limit }
 import ./ppm
 import ./ranking
 import ./report
@@ -15,10 +15,11 @@ import ./svg
 // Each line of CARRIERS has a frequency and the guard on each side of it. Everything is in kHz.
 data Options {
   carriers: cli.File,
-  first: Band,       // the first transmitter's candidates
-  second: Band,      // the second transmitter's candidates
-  out: cli.File,     // where to save the picture, as .svg or .ppm
-  best: Count = 10,  // how many of the best clean pairs to print
+  first: Band,                    // the first transmitter's candidates
+  second: Band,                   // the second transmitter's candidates
+  out: cli.File,                  // where to save the picture, as .svg or .ppm
+  best: Count = 10,               // how many of the best clean pairs to print
+  max_pairs: Count = 25_000_000,  // the most pairs that the plane may have
 }
 
 type Count = Int where it >= 1, "must be at least 1"
@@ -28,10 +29,11 @@ Options is cli.Cli {
   first as "--first LOW:HIGH:STEP",
   second as "--second LOW:HIGH:STEP",
   out as "-o --out FILE",
-  best as "--best N"
+  best as "--best N",
+  max_pairs as "--max-pairs N"
 }
 
-type Failure = bad_input(Text) | write_failed(Text)
+type Failure = bad_input(Text) | too_many_pairs | write_failed(Text)
 
 type Format = svg | ppm
 
@@ -54,6 +56,10 @@ fn run(options: Options) {
   }
 
   claim never uses files except [files.read, io.is_same_file, io.save_or_print]
+
+  if not is_within_limit(options.first, options.second, options.max_pairs) {
+    fail Failure.too_many_pairs
+  }
 
   format =
     format_of(options.out.text()) else fail Failure.bad_input("--out has to end in .svg or .ppm")
@@ -85,6 +91,12 @@ fn run(options: Options) {
   }
 }
 
+fn size_message(options: Options) -> Text {
+  size = "{options.first.count()} by {options.second.count()}"
+  advice = "narrow a band, widen a step or raise --max-pairs"
+  "too many pairs: {size} is more than {options.max_pairs}; {advice}"
+}
+
 fn report_error(exit_code: u8, message: Str) -> u8 {
   io.report(exit_code, "clearance: {system.unquoted_line(message)}")
 }
@@ -94,6 +106,7 @@ fn main() -> u8 {
   run(options) catch failure {
     return match failure {
       :bad_input(message) => report_error(2, message)
+      :too_many_pairs => report_error(2, size_message(options))
       :write_failed(message) => report_error(3, message)
     }
   }

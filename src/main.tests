@@ -151,6 +151,115 @@ test "a picture that can't be saved is an error" with scenarios {
   })
 }
 
+const three_carriers = "152480 50\n153890 25\n155340 25\n"
+
+fn size_refusal(size: Str, limit: Int) -> CommandResult {
+  advice = "narrow a band, widen a step or raise --max-pairs"
+  refusal("too many pairs: {size} is more than {limit}; {advice}")
+}
+
+test "a plane may have exactly --max-pairs pairs, and no more" with scenarios {
+  stdout = """
+    Clean pairs: 4 of 6
+    Dirty at order 1: 0
+    Dirty at order 2: 0
+    Dirty at order 3: 2
+    Dirty at order 4: 0
+    Dirty at order 5: 0
+
+    Best  f1 kHz  f2 kHz  Margin kHz
+       1  153150  153950          35
+       2  153175  153950          30
+       3  153150  153925          10
+       4  153175  153925           5
+
+    """
+  with_tool(() => {
+    write_file("site", three_carriers)
+    command = "site --first 153150:153224:25 --second 153925:153950:25 -o map.ppm"
+    expect run_command("{command} --max-pairs 5") == size_refusal("3 by 2", 5)
+    expect read_file_bytes("map.ppm") is none
+    expect run_command("{command} --max-pairs 6") == CommandResult { stdout }
+  })
+}
+
+test "the limit is 25 million by default, and a refusal keeps the old picture" with scenarios {
+  name = each("map.ppm", "map.svg")
+  with_tool(() => {
+    write_file(name, "an older picture")
+    expect run_command("site --first 136000:161000:5 --second 400000:424995:5 -o {name}")
+      == size_refusal("5001 by 5000", 25_000_000)
+    expect read_file(name) == "an older picture"
+  })
+}
+
+test "a plane is refused even if its size doesn't fit in 64 bits" with scenarios {
+  with_tool(() => {
+    expect run_command("site --first 1:4294967296:1 --second 1:4294967296:1 -o map.svg")
+      == size_refusal("4294967296 by 4294967296", 25_000_000)
+
+    most = 10.pow(18)
+    limit = each(most, Int.max_value())
+    expect run_command("site --first 1:{most}:1 --second 1:{most}:1 --max-pairs {limit} -o map.ppm")
+      == size_refusal("{most} by {most}", limit)
+  })
+}
+
+test "--max-pairs takes just a whole number of at least 1" with scenarios {
+  with_tool(() => {
+    command = "site --first 153150:153150:25 --second 153925:153925:25 -o map.ppm --max-pairs"
+    expect run_command("{command} {each(0, -1)}")
+      == refusal("--max-pairs: must be at least 1 (see --help)")
+    expect run_command("{command} {each("1.5", "25e6", "many")}")
+      == refusal("--max-pairs has to be an integer (see --help)")
+    expect run_command("{command} 9223372036854775808")
+      == refusal("--max-pairs is out of range (see --help)")
+    expect read_file_bytes("map.ppm") is none
+    expect run_command("{command} 1").exit_code == 0
+  })
+}
+
+test "--help lists --max-pairs, with its default" with scenarios {
+  with_tool(() => {
+    lines = run_command("--help").stdout.lines().map(line => copy line)
+    expect lines.any(line => line.contains("--max-pairs N") and line.contains("25000000"))
+  })
+}
+
+fn write_site(carriers: [(Int, Int)]) {
+  write_file("site", carriers.map(((frequency, guard)) => "{frequency} {guard}\n").join(""))
+}
+
+test "the limit refuses a larger plane, and changes nothing else" (
+  site: FewCarriers,
+  first: SmallBand,
+  second: SmallBand,
+  format: Format,
+  spare: Few,
+) with scenarios {
+  (width, height) = (first.list().size, second.list().size)
+  name = "map.{format.name}"
+  command = "site --first {first.band()} --second {second.band()} -o {name}"
+
+  with_tool(() => {
+    write_site(site.map(carrier => carrier.numbers()))
+    usual = run_command(command)
+    picture = read_file_bytes(name) else panic("it wasn't saved")
+    expect usual.exit_code == 0
+
+    for limit in [max(width * height - 1 - spare, 1), width * height + spare, Int.max_value()] {
+      write_file(name, "an older picture")
+      result = run_command("{command} --max-pairs {limit}")
+      if width * height <= limit {
+        expect result == usual and read_file_bytes(name) == picture
+      } else {
+        expect result == size_refusal("{width} by {height}", limit)
+        expect read_file(name) == "an older picture"
+      }
+    }
+  })
+}
+
 // Each pair's verdict, row by row.
 fn model_verdicts(carriers: [(Int, Int)], first: [Int], second: [Int]) -> List<Text> {
   second.flat_map(f2 => first.map(f1 => model_verdict(carriers, f1, f2)))
@@ -199,7 +308,7 @@ test "the output and the PPM match the model" (
   options = "--first {first.band()} --second {second.band()} --best {1 + runners_up}"
 
   with_tool(() => {
-    write_file("site", carriers.map(((frequency, guard)) => "{frequency} {guard}\n").join(""))
+    write_site(carriers)
     expect run_command("site {options} -o map.ppm")
       == CommandResult { stdout: model_output(verdicts, best.first_items(1 + runners_up)) }
 

@@ -28,6 +28,11 @@ pub fn Plane.new(site: Site, first: Band, second: Band) -> Plane {
   Plane { site, first, second, rows }
 }
 
+// The number of pairs may not fit in an Int.
+pub fn is_within_limit(first: Band, second: Band, max_pairs: Int) -> Bool {
+  i128(first.count()) * second.count() <= max_pairs
+}
+
 pub data Tally {
   clean: Int = 0,
   widest_margin: Int = 0,             // This is 0 if no pair is clean.

@@ -26,6 +26,14 @@ expect_text out 'Clean pairs: 2 of 6'
 expect_exit 2 "$PROGRAM" missing --first 1000:1020:10 --second 1020:1030:10 -o map.ppm
 expect_text err 'no such file or folder'
 
+# An extra zero in each HIGH asks for over 3 billion pairs.
+cp map.ppm old.ppm
+expect_exit 2 "$PROGRAM" site --first 151000:1570000:25 --second 156000:1620000:25 -o map.ppm
+advice='narrow a band, widen a step or raise --max-pairs'
+echo "clearance: too many pairs: 56761 by 58561 is more than 25000000; $advice" | cmp - err
+[ ! -s out ]
+cmp map.ppm old.ppm
+
 ln -s site soft.ppm
 ln site hard.ppm
 for link in soft.ppm hard.ppm; do
