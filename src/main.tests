@@ -6,6 +6,7 @@ import ./palette { shade }
 import ./samples { Few, FewCarriers, SmallBand }
 
 const band_options = "--first 1000:1020:10 --second 1020:1030:10"
+const three_carriers = "152480 50\n153890 25\n155340 25\n"
 
 fn with_tool(scene: fn()) {
   scenarios.run(main, autostart: false, files: [("site", "1000 2\n")], scene)
@@ -109,6 +110,41 @@ test "the chart marks the pairs that are printed" with scenarios {
   })
 }
 
+test "a list of twelve is printed whole, with the chart for ten" with scenarios {
+  stdout = """
+    Clean pairs: 20 of 20
+    Dirty at order 1: 0
+    Dirty at order 2: 0
+    Dirty at order 3: 0
+    Dirty at order 4: 0
+    Dirty at order 5: 0
+
+    Best  f1 kHz  f2 kHz  Margin kHz
+       1  153200  160100         665
+       2  153200  160125         665
+       3  153200  160150         665
+       4  153200  160175         665
+       5  153175  160100         645
+       6  153175  160125         645
+       7  153175  160150         645
+       8  153175  160175         645
+       9  153150  160100         620
+      10  153150  160125         620
+      11  153150  160150         620
+      12  153150  160175         620
+
+    """
+  with_tool(() => {
+    write_file("site", three_carriers)
+    command = "site --first 153100:153200:25 --second 160100:160175:25"
+    expect run_command("{command} --best 12 -o map.svg") == CommandResult { stdout }
+    expect run_command("{command} --best 10 -o ten.svg").exit_code == 0
+    chart = read_file("map.svg") else panic("it wasn't saved")
+    expect read_file("ten.svg") == chart
+    expect chart.contains(">The next 9<")
+  })
+}
+
 test "a PPM has a pixel for each pair, row by row" with scenarios {
   with_tool(() => {
     expect run_command("site {band_options} -o map.PPM").exit_code == 0
@@ -150,8 +186,6 @@ test "a picture that can't be saved is an error" with scenarios {
       == CommandResult { exit_code: 3, stderr }
   })
 }
-
-const three_carriers = "152480 50\n153890 25\n155340 25\n"
 
 fn size_refusal(size: Str, limit: Int) -> CommandResult {
   advice = "narrow a band, widen a step or raise --max-pairs"

@@ -9,12 +9,14 @@ import ./verdicts { max_order }
 const header_height = 124
 const legend_width = 290
 const ink = "#dfe6ee"
+const max_marks = 10  // More would run together, and hide the cells beneath.
 
 pub fn draw(plane: Plane, tally: Tally, best: [Pair]) -> Text {
   proved require plane.has_tally(tally)
 
   across = Axis(plane.first)
   down = Axis(plane.second)
+  marked = best.first_items(max_marks)
 
   // The labels above can overhang each end of the plane by half their width.
   left = max(across.label_width() / 2, down.label_width() + 56)
@@ -32,11 +34,11 @@ pub fn draw(plane: Plane, tally: Tally, best: [Pair]) -> Text {
     {cells(plane, tally.widest_margin)}</g>
     {top_axis(across)}
     {left_axis(down)}
-    {marks(best, across, down)}
+    {marks(marked, across, down)}
     <g transform="translate({legend_left} 0)">
     {clean_legend(tally)}
     {dirty_legend(tally)}
-    {best_legend(best)}
+    {best_legend(marked)}
     </g>
     </g>
     </svg>

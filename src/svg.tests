@@ -213,16 +213,11 @@ fn is_key_for(point: Point, text: Element) -> Bool {
   0 < text.place().x - point.x <= 30 and 0 <= text.place().y - point.y <= 18
 }
 
-test "the listed pairs are marked, and only the best is ringed" (
-  site: FewCarriers,
-  first: SmallBand,
-  second: SmallBand,
-  runners_up: Few,
-) {
-  carriers = site.map(carrier => carrier.numbers())
-  page = page_of(plane_of(carriers, first, second), 1 + runners_up)
+// The first ten listed pairs are marked, and only the best is ringed.
+fn check_marks(carriers: [(Int, Int)], first: SmallBand, second: SmallBand, best_count: Int) {
+  page = page_of(plane_of(carriers, first, second), best_count)
   ranking = model_ranking(carriers, first.list(), second.list())
-  best = ranking.first_items(1 + runners_up)
+  best = ranking.first_items(min(best_count, 10))
   places = best.map(((f1, f2, _)) => {
     page.middle_of((f1 - first.low) / first.step, (f2 - second.low) / second.step)
   })
@@ -250,6 +245,24 @@ test "the listed pairs are marked, and only the best is ringed" (
     expect label.text == "The next {best.size - 1}"
     expect page.circles(2, in_legend: true).any(mark => is_key_for(mark, label))
   }
+}
+
+type BestCount = Int where 1 <= it <= 20
+
+test "the first ten listed pairs are marked, and only the best is ringed" (
+  site: FewCarriers,
+  first: SmallBand,
+  second: SmallBand,
+  best_count: BestCount,
+) {
+  check_marks(site.map(carrier => carrier.numbers()), first, second, best_count)
+}
+
+test "the marks stop at ten, however long the list is" {
+  first = SmallBand { low: 100, steps: 6, step: 1 }
+  second = SmallBand { low: 110, steps: 6, step: 2 }
+  expect model_ranking([(1000, 2)], first.list(), second.list()).size == 49
+  check_marks([(1000, 2)], first, second, each(1, 2, 9, 10, 11, 49, 1000))
 }
 
 fn pairs_of(count: Int) -> Text {
