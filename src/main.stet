@@ -47,7 +47,20 @@ fn read_site(file: cli.File) -> Site {
   carrier_list.parse(text) catch e { fail Failure.bad_input("{file.text()}: {e.message()}") }
 }
 
+spec fn is_too_large(options: Options) -> Bool {
+  options.first.count() * options.second.count() > options.max_pairs
+}
+
 fn run(options: Options) {
+  // A plane is refused for its size exactly when it's too large. Nothing is then saved or printed.
+  claim (fails Failure.too_many_pairs) == is_too_large(options)
+  claim if is_too_large(options) {
+    io.save_or_print never called and io.with_stdout never called
+  }
+
+  // No plane that's beyond the limit is ever judged.
+  claim before Plane.new(_, first, second) { first.count() * second.count() <= options.max_pairs }
+
   // The picture is never saved over the list of carriers, and nothing else is written.
   claim before io.save_or_print(out, _) {
     any io.is_same_file(input, output) returned is_same {
