@@ -100,6 +100,25 @@ test "the picture is saved even then, and replaces a file of its name" with scen
   })
 }
 
+test "a last line needn't end, a guard has its edge, and f1 = f2 isn't listed" with scenarios {
+  stdout = """
+    Clean pairs: 1 of 4
+    Dirty at order 1: 3
+    Dirty at order 2: 0
+    Dirty at order 3: 0
+    Dirty at order 4: 0
+    Dirty at order 5: 0
+
+    No pair of two different frequencies is clean.
+
+    """
+  with_tool(() => {
+    write_file("site", "153890 25")
+    expect run_command("site --first 153915:153916:1 --second 153915:153916:1 -o map.ppm")
+      == CommandResult { stdout }
+  })
+}
+
 test "the chart marks the pairs that are printed" with scenarios {
   with_tool(() => {
     result = run_command("site --first 1100:1200:10 --second 1300:1400:10 --best 3 -o map.svg")
