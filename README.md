@@ -9,7 +9,7 @@ pairs go from dark blue to white as the margin grows. Dirty ones show the lowest
 from yellow for the first through orange and red to plum for the fifth.
 
 Clean means no more than that. It doesn't cover mixes of a new transmitter with an existing carrier,
-or what the two new ones do to each other.
+or what the two new ones do to each other through their spacing or their harmonics.
 
 ## Running it
 
@@ -31,16 +31,24 @@ That prints:
        3  153200  160200         665
 
 - Everything is in whole kHz. Each line of the file has a carrier and the guard on **each side** of
-  it, as in `153890 25`. A `#` starts a comment.
+  it, as in `153890 25`. A `#` starts a comment. The last line needn't be ended, so **a list that
+  was cut short can't be told from a whole one**. One that stops at `153890 2` has a narrower guard.
 - `--first` and `--second` are the candidate bands, as `LOW:HIGH:STEP`.
-- `-o` names the picture. A `.svg` is a chart with axes, a legend and the best pairs marked. A
-  `.ppm` is just one pixel for each pair, and suits planes of more than a million or so.
+- `-o` names the picture. A `.svg` is a chart with axes and a legend. It marks the first ten listed
+  pairs, with a ring for the first and dots for the rest, and a mark can cover the cells next to it.
+  A `.ppm` is just one pixel for each pair, with no marks, and suits planes of more than a million
+  or so.
 - `--best` is how many pairs to list, which is 10 by default. The widest margins come first.
+- `--max-pairs` is the most pairs that the plane may have, which is 25000000 by default. A larger
+  plane is refused at once, and nothing is saved.
 
-It exits with 2 for bad input, and 3 if it can't write. A million pairs take about half a second
-and 40 to 60 MB, and both grow with the number of pairs. There's no limit on that number, so a plane
-that's too large runs out of memory, and saves nothing. It then exits with 102, unless the system
-kills it first.
+It exits with 2 for bad input or too many pairs, and 3 if it can't write.
+
+Time and memory grow with the number of pairs. A million take about half a second and 40 to 60 MB.
+At the limit, a plane of 5000 by 5000 takes about 13 seconds and 1.4 GB, and its PPM is 75 MB. Its
+SVG can be over 300 MB. Against 10,000 carriers it takes about 30 seconds, and a plane of 1 by
+25000000 needs up to 2.6 GB. If you raise the limit beyond your memory, the run saves nothing and
+exits with 102, unless the system kills it first.
 
 ## What's proved
 
@@ -51,6 +59,10 @@ since a plane can be too large for memory.
 line's two numbers, and there are no other carriers. A list is accepted exactly when it has such a
 line, each of those has just a frequency and a guard that are in range, and no comment has an
 unusual line break. The proof starts from the file's text.
+
+**The limit.** A run is refused for its size exactly when its first candidates times its second
+candidates are more than `--max-pairs`, however large they are. Such a plane is never worked out,
+and nothing is saved.
 
 **The verdicts.**
 - A pair is clean exactly when no product up to fifth order falls within a guard.
@@ -82,7 +94,10 @@ order, and those add up to all its pairs.
 - Reading the options and the file, passing them on to the proved parts, and saving and printing
   what those make. Whole runs are compared with a slow model of the spec, on generated sites.
 - The table of best pairs, the exit codes and the messages, including a bad line's number.
+- That a run which is allowed prints and saves the same whatever the limit is, that one which is
+  refused prints nothing on standard output, and that the limit is 25000000 by default.
 - Which unusual line breaks are refused in a comment.
 - The actual colours, and that the shade does brighten with the margin.
-- All of the SVG. Tests read back its cells, axis labels, marks, swatches and scale, and check where
-  each one is on the page, and that no number runs off its sides. They don't render it.
+- All of the SVG, including that it marks just the first ten listed pairs. Tests read back its
+  cells, axis labels, marks, swatches and scale, and check where each one is on the page, and that
+  no number runs off its sides. They don't render it.
