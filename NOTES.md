@@ -9,9 +9,12 @@ None.
 2. The verdict for (a, b) is the verdict for (b, a).
 3. A dirty pair's order is the smallest order among its offending products.
 4. A clean pair's margin is exactly how far its nearest product is from a guard.
-5. Every pair that's listed as best is clean, and none with a wider margin is passed over.
+5. Every pair that's listed as best is clean, and none that comes before it is passed over. The
+   widest margin comes first. With `--mixes`, the fewest two-signal hits come first, then the fewest
+   three-signal hits, and then the widest margin.
 6. Each pixel shows the verdict of its own pair, with the first frequency across and the second
-   down, and a dirty pixel never has a clean pixel's colour.
+   down, and a dirty pixel never has a clean pixel's colour. With `--mixes`, just the pairs with a
+   two-signal hit are grey, and every other pixel keeps its colour.
 7. No carrier is left out: a line that can't be understood stops the run.
 8. A plane within the limit of `--max-pairs` is never refused for its size, and one beyond it is
    always refused, with nothing saved.
@@ -19,13 +22,21 @@ None.
    limit is.
 10. Every mark on the plane stands on one of the first ten listed pairs, and each of those has its
     mark.
+11. With `--mixes`, a pair's numbers of hits are exact: none is missed, and none is counted twice.
+    They're the same for (a, b) as for (b, a), and they agree with `--hits` and with the grey.
+12. `--mixes` never changes a pair's verdict or margin. Without it, no mix is worked out, and a run
+    prints and saves nothing about them.
 
 ## Other rules
 - A guard is on each side of its carrier, with its edges included. A carrier at 1000 with a guard of
   10 is hit by anything from 990 to 1010.
 - "Clean" means what SPEC.md says. Mixes with existing carriers don't change it, and nor do the new
   pair's spacing and their harmonics on each other.
-- Two equal frequencies may be clean, but are never listed.
+- Two equal frequencies may be clean, but are never listed. `--mixes` doesn't study them, so they're
+  in neither of its two counts, and are never grey.
+- With `--mixes`, the chart's legend gives the grey with its count, GUARD, and the best pair's two
+  numbers of hits.
+- `--hits` without `--mixes` is bad input, and the message names `--mixes`.
 - A plane's size is its first candidates times its second candidates. One that's beyond the limit is
   refused before any pair is judged, with exit code 2, nothing on standard output, and one line on
   standard error that gives the two numbers of candidates and the limit.
@@ -43,7 +54,8 @@ None.
 - A pair that's in the plane both ways round is listed once, with its lower frequency first.
 - Among equal margins, the lower f1 is listed first, and then the lower f2.
 - The brightest shade is the widest margin in that picture, so two pictures' shades don't compare.
-  A margin is shaded to the nearest 4096th of the widest.
+  A margin is shaded to the nearest 4096th of the widest. That's so even if the widest margin's
+  pair is grey.
 - If no pair is clean, the picture is still saved, and the exit code is 0.
 - The picture replaces any file of its name, except the list of carriers.
 - A run that fails or is killed while saving leaves the old picture whole. A kill can also leave a
