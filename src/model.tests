@@ -47,3 +47,43 @@ pub fn model_ranking(carriers: [(Int, Int)], first: [Int], second: [Int]) -> Lis
 
 // The colour of each order from the first, as it's written in hex.
 pub const model_tints: List<Text> = ["ffe066", "f9a03f", "ec5b38", "c92a52", "8a1c5c"]
+
+// A clean pair's two-signal hits as [on, A, B], and its three-signal hits as [on, A, B, C], in
+// order.
+pub fn model_hits(
+  carriers: [(Int, Int)],
+  guard: Int,
+  f1: Int,
+  f2: Int,
+) -> (List<List<Int>>, List<List<Int>>) {
+  var guards = Map<Int, Int>()
+  for (frequency, width) in carriers + [(f1, guard), (f2, guard)] {
+    guards[frequency] = max(guards.get(frequency) else 0, width)
+  }
+
+  transmitters = guards.keys().sorted()
+  var two_signal = List<List<Int>>(), three_signal = List<List<Int>>()
+  for on in transmitters {
+    width = guards.get(on) else panic("it has no guard")
+    for a in transmitters {
+      for b in transmitters {
+        if ((2 * a - b).abs() - on).abs() <= width and counts([on, a, b], f1, f2) {
+          two_signal.push([on, a, b])
+        }
+
+        for c in transmitters {
+          if a < b and ((a + b - c).abs() - on).abs() <= width and counts([on, a, b, c], f1, f2) {
+            three_signal.push([on, a, b, c])
+          }
+        }
+      }
+    }
+  }
+
+  (two_signal, three_signal)
+}
+
+// Whether these are all different transmitters, and one of them is new.
+fn counts(involved: [Int], f1: Int, f2: Int) -> Bool {
+  Set.of(involved).size == involved.size and (involved.has(f1) or involved.has(f2))
+}

@@ -17,3 +17,9 @@ pub type Offset = Int where -20 <= it <= 40
 pub type FewCarriers = List<NearHarmonic> where 1 <= it.size <= 4
 
 pub fn NearHarmonic.numbers(self) -> (Int, Int) { (108 * @harmonic + @offset, @guard) }
+
+// Transmitters so low and close together that mixes often hit, go below 0 or fall in two guards,
+// and that a guard often reaches below 0. Frequencies may repeat.
+pub type Tiny = Int where 1 <= it <= 40
+pub type TinyGuard = Int where 0 <= it <= 12
+pub type TinySite = List<(Tiny, TinyGuard)> where 1 <= it.size <= 6

@@ -14,8 +14,9 @@ pub fn parse_guard(word: Str) -> Guard? { Guard.of(try word.to_int()) }
 // The guard reaches this far on each side of the frequency, and includes its edges.
 pub data Carrier { frequency: Frequency, guard: Guard }
 
-fn Carrier.low(self) -> Int { @frequency - @guard }
-fn Carrier.high(self) -> Int { @frequency + @guard }
+pub fn Carrier.low(self) -> Int { @frequency - @guard }
+pub fn Carrier.high(self) -> Int { @frequency + @guard }
+pub fn Carrier.covers(self, khz: Int) -> Bool { @low() <= khz <= @high() }
 
 // How far a frequency is outside a carrier's guard. It's 0 on the edge, and negative inside.
 pub spec fn gap(khz: Int, carrier: Carrier) -> Int {
@@ -62,4 +63,17 @@ pub fn Site.clearance(self, product: Product) -> Int {
   if next == @carriers.size { return above_previous }
 
   min(above_previous, @carriers[next].low() - product)
+}
+
+// Carriers with the same frequency are one transmitter, with the widest of their guards.
+pub fn Site.transmitters(self) -> List<Carrier> {
+  var transmitters = List<Carrier>()
+  for carrier in @carriers {
+    match transmitters.find_where(known => known.frequency == carrier.frequency) {
+      some(at) => if carrier.guard > transmitters[at].guard { transmitters[at] = carrier }
+      none => transmitters.push(carrier)
+    }
+  }
+
+  transmitters
 }

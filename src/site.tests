@@ -25,3 +25,9 @@ test "the largest numbers are exact" {
   expect site_of([(max_khz, max_khz)]).clearance(5 * max_khz) == 3 * max_khz
   expect site_of([(1, max_khz)]).clearance(0) == 0
 }
+
+test "lines with the same frequency are one transmitter, with the widest guard" {
+  site = site_of([(1100, 2), (1000, 0), (1100, 10), (1104, 5), (1000, 0)])
+  expect site.transmitters().map(each => (Int(each.frequency), Int(each.guard))).sorted()
+    == [(1000, 0), (1100, 10), (1104, 5)]
+}
