@@ -1,0 +1,54 @@
+// Counts hits for all of a band's candidates at once. Each possible hit happens over a range of the
+// new frequency, and adding a range takes the same time however many candidates it has.
+import ./bands { Band }
+import ./site { Carrier, Guard, max_khz }
+
+// `changes[i]` is how many more hits candidate i has than the one before it.
+pub type Profile { pub readonly band: Band, changes: List<Int> }
+
+// What the other transmitters add to a mix, and the edges of a range. Their sums fit in an Int.
+pub type Offset = Int where -2 * max_khz <= it <= 2 * max_khz
+type Edge = Int where -4 * max_khz <= it <= 4 * max_khz
+
+pub fn Profile.new(band: Band) -> Profile {
+  Profile { band, changes: List.filled(band.count(), 0) }
+}
+
+// Adds a hit for each candidate from `low` to `high`.
+fn Profile.add_range(edit self, low: Edge, high: Edge) {
+  if low > high or high < @band.low or low > @band.high { return }
+
+  start = if low <= @band.low { 0 } else { (low - @band.low).ceil_div(@band.step) }
+  end = (high - @band.low) / @band.step + 1
+  if start < @changes.size { @changes[start] += 1 }
+  if end < @changes.size { @changes[end] -= 1 }
+}
+
+// Adds a hit for each candidate f that puts f + offset, without its sign, in the victim's guard.
+pub fn Profile.add_mix(edit self, offset: Offset, victim: Carrier) {
+  // A guard that reaches 0 would overlap its mirror image, so only one of them gets that part.
+  @add_range(max(victim.low(), 0) - offset, victim.high() - offset)
+  @add_range(-victim.high() - offset, -max(victim.low(), 1) - offset)
+}
+
+// The same for 2f + offset.
+pub fn Profile.add_doubled_mix(edit self, offset: Offset, victim: Carrier) {
+  @add_range((max(victim.low(), 0) - offset).ceil_div(2), (victim.high() - offset).floor_div(2))
+  @add_range((-victim.high() - offset).ceil_div(2), (-max(victim.low(), 1) - offset).floor_div(2))
+}
+
+// Adds a hit for each candidate that has this mix, without its sign, within its own guard.
+pub fn Profile.add_received(edit self, mix: Offset, guard: Guard) {
+  @add_range(mix.abs() - guard, mix.abs() + guard)
+}
+
+// Each candidate's number of hits.
+pub fn Profile.counts(self) -> List<Int> {
+  var counts = List<Int>(), count = 0
+  for change in @changes {
+    count += change
+    counts.push(count)
+  }
+
+  counts
+}

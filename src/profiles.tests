@@ -1,0 +1,45 @@
+import ./samples { Few, Step, Tiny, TinyGuard }
+
+type TinyOffset = Int where -80 <= it <= 40
+
+test "each candidate gets the mixes that it puts in a guard, and those in its own" (
+  low: Tiny,
+  steps: Few,
+  step: Step,
+  mixes: List<(TinyOffset, Tiny, TinyGuard)>,
+) {
+  band = Band { low, high: low + steps * step + step - 1, step }
+  var plain = Profile(band), doubled = Profile(band), received = Profile(band)
+  for (offset, frequency, guard) in mixes {
+    plain.add_mix(offset, Carrier { frequency, guard })
+    doubled.add_doubled_mix(offset, Carrier { frequency, guard })
+    received.add_received(offset, guard)
+  }
+
+  candidates = List.filled_by(steps + 1, i => low + i * step)
+  expect plain.counts()
+    == candidates.map(f => mixes.count(((offset, on, guard)) => lands(f + offset, on, guard)))
+  expect doubled.counts()
+    == candidates.map(f => mixes.count(((offset, on, guard)) => lands(2 * f + offset, on, guard)))
+  expect received.counts()
+    == candidates.map(f => mixes.count(((offset, _, guard)) => lands(offset, f, guard)))
+}
+
+fn lands(mix: Int, on: Int, guard: Int) -> Bool { (mix.abs() - on).abs() <= guard }
+
+test "a mix in a guard that reaches below 0 is one hit" {
+  var profile = Profile(Band { low: 4, high: 16, step: 1 })
+  profile.add_mix(-10, Carrier { frequency: 2, guard: each(2, 3) })
+  expect profile.counts()[2..11] == [1; 9]
+  expect profile.counts()[0] == 0 and profile.counts()[12] == 0
+}
+
+test "the largest numbers are exact" {
+  var profile = Profile(Band { low: 1, high: max_khz, step: max_khz - 1 })
+  victim = Carrier { frequency: max_khz, guard: max_khz }
+  profile.add_mix(-2 * max_khz, victim)
+  profile.add_mix(2 * max_khz, victim)
+  profile.add_doubled_mix(-2 * max_khz, victim)
+  profile.add_received(2 * max_khz, max_khz)
+  expect profile.counts() == [2, 3]
+}
