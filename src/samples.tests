@@ -23,3 +23,8 @@ pub fn NearHarmonic.numbers(self) -> (Int, Int) { (108 * @harmonic + @offset, @g
 pub type Tiny = Int where 1 <= it <= 40
 pub type TinyGuard = Int where 0 <= it <= 12
 pub type TinySite = List<(Tiny, TinyGuard)> where 1 <= it.size <= 6
+
+// Bands among those transmitters. Either may be the longer.
+pub data TinyBand { low: Tiny, steps: Few, step: Step }
+
+pub fn TinyBand.band(self) -> Band { Band { low: @low, high: @low + @steps * @step, step: @step } }
