@@ -34,6 +34,8 @@ pub fn Band.at(self, index: Int) -> Frequency {
   @low + index * @step
 }
 
+pub fn Band.index_of(self, khz: Frequency) -> Int { (khz - @low) / @step }
+
 pub fn Band.has(self, khz: Frequency) -> Bool {
   claim result == any index in 0..@count() { khz == @low + index * @step }
 

@@ -59,7 +59,9 @@ fn run(options: Options) {
   }
 
   // No plane that's beyond the limit is ever judged.
-  claim before Plane.new(_, first, second) { first.count() * second.count() <= options.max_pairs }
+  claim before Plane.new(_, first, second, _) {
+    first.count() * second.count() <= options.max_pairs
+  }
 
   // The picture is never saved over the list of carriers, and nothing else is written.
   claim before io.save_or_print(out, _) {

@@ -87,3 +87,17 @@ pub fn model_hits(
 fn counts(involved: [Int], f1: Int, f2: Int) -> Bool {
   Set.of(involved).size == involved.size and (involved.has(f1) or involved.has(f2))
 }
+
+// The same pairs as `model_ranking`, in the order that they have with mixes.
+pub fn model_mix_ranking(
+  carriers: [(Int, Int)],
+  guard: Int,
+  first: [Int],
+  second: [Int],
+) -> List<(Int, Int, Int)> {
+  // The sort is stable, so ties keep the order that they have without mixes.
+  model_ranking(carriers, first, second).sorted_by(((f1, f2, _)) => {
+    (two_signal, three_signal) = model_hits(carriers, guard, f1, f2)
+    (two_signal.size, three_signal.size)
+  })
+}

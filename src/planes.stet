@@ -1,6 +1,7 @@
 // The verdicts for all the candidate pairs.
 import ./bands { Band }
-import ./site { Site }
+import ./mixes { HitCount, Mixes }
+import ./site { Frequency, Guard, Site }
 import ./verdicts { Verdict, is_right, judge }
 
 // The first frequency goes across, and the second goes down.
@@ -9,6 +10,7 @@ pub type Plane {
   pub readonly first: Band,
   pub readonly second: Band,
   pub readonly rows: List<List<Verdict>>,
+  pub readonly mixes: Mixes?,  // These are only worked out if they're asked for.
 }
   claim @rows.size == @second.count()
   claim every row in @rows { row.size == @first.count() }
@@ -18,14 +20,21 @@ pub type Plane {
     }
   }
 
-pub fn Plane.new(site: Site, first: Band, second: Band) -> Plane {
+pub fn Plane.new(site: Site, first: Band, second: Band, mix_guard: Guard? = none) -> Plane {
   claim result.site == site and result.first == first and result.second == second
 
   rows = List.filled_by(second.count(), y => {
     List.filled_by(first.count(), x => judge(site, first.at(x), second.at(y)))
   })
 
-  Plane { site, first, second, rows }
+  mixes = mix_guard.map(guard => Mixes(site, guard, first, second))
+  Plane { site, first, second, rows, mixes }
+}
+
+// The numbers of hits of a clean pair of two different candidates. Without mixes, they're 0.
+pub fn Plane.hit_count(self, f1: Frequency, f2: Frequency) -> HitCount {
+  mixes = @mixes else return HitCount {}
+  mixes.count_at(@first.index_of(f1), @second.index_of(f2))
 }
 
 // The number of pairs may not fit in an Int.

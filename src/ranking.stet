@@ -1,4 +1,4 @@
-// Chooses the best clean pairs, which are those with the widest margins.
+// Chooses the best clean pairs, which are those with the fewest hits and then the widest margins.
 import ./planes { Plane }
 import ./site { Frequency }
 import ./verdicts { Margin, interferes, is_right, one_verdict_is_right }
@@ -23,8 +23,13 @@ spec fn is_sound(plane: Plane, pair: Pair) -> Bool {
 
 spec fn mirror(pair: Pair) -> Pair { Pair { f1: pair.f2, f2: pair.f1, margin: pair.margin } }
 
-// The widest margin comes first. Ties go to the lower f1, and then to the lower f2.
-spec fn ranks_above(a: Pair, b: Pair) -> Bool {
+// The fewest two-signal hits come first, and then the fewest three-signal hits.
+spec fn ranks_above(plane: Plane, a: Pair, b: Pair) -> Bool {
+  (ours, theirs) = (plane.hit_count(a.f1, a.f2), plane.hit_count(b.f1, b.f2))
+  if ours.two_signal != theirs.two_signal { return ours.two_signal < theirs.two_signal }
+  if ours.three_signal != theirs.three_signal { return ours.three_signal < theirs.three_signal }
+
+  // Then the widest margin does. Ties go to the lower f1, and then to the lower f2.
   a.margin > b.margin or (a.margin == b.margin and (a.f1 < b.f1 or (a.f1 == b.f1 and a.f2 < b.f2)))
 }
 
@@ -93,7 +98,7 @@ pub fn best_pairs(plane: Plane, count: Int) -> List<Pair> {
   claim every pair in result { is_sound(plane, pair) }
   claim every pair in result { not interferes(plane.site.carriers, pair.f1, pair.f2) }
   claim result.size <= count
-  claim every i in 1..result.size { ranks_above(result[i - 1], result[i]) }
+  claim every i in 1..result.size { ranks_above(plane, result[i - 1], result[i]) }
 
   // No two frequencies are listed twice, either way round.
   claim every j in 0..result.size {
@@ -112,7 +117,7 @@ pub fn best_pairs(plane: Plane, count: Int) -> List<Pair> {
   claim every pair: Pair {
     if is_sound(plane, pair) {
       includes(result, pair)
-        or (result.size == count and every listed in result { ranks_above(listed, pair) })
+        or (result.size == count and every listed in result { ranks_above(plane, listed, pair) })
     }
   }
 
@@ -125,7 +130,16 @@ pub fn best_pairs(plane: Plane, count: Int) -> List<Pair> {
     has_a_place(plane, if is_listable(plane, pair.f1, pair.f2) { pair } else { mirror(pair) })
   }
 
-  pairs.sort_by(pair => (-pair.margin, pair.f1, pair.f2))
+  // Looking the hits up would slow down a run that has none.
+  if plane.mixes is none {
+    pairs.sort_by(pair => (-pair.margin, pair.f1, pair.f2))
+  } else {
+    pairs.sort_by(pair => {
+      hits = plane.hit_count(pair.f1, pair.f2)
+      (hits.two_signal, hits.three_signal, -pair.margin, pair.f1, pair.f2)
+    })
+  }
+
   pairs.truncate(count)
   pairs
 }

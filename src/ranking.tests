@@ -1,6 +1,6 @@
 import ./bands { Band }
-import ./model { model_ranking }
-import ./samples { Few, SmallBand }
+import ./model { model_mix_ranking, model_ranking }
+import ./samples { Few, MixingSite, SmallBand }
 import ./site { Carrier, Site }
 
 fn best_beside(frequency: Frequency, first: Band, second: Band, count: Size) -> List<Pair> {
@@ -36,4 +36,29 @@ test "matches the model" (frequency: Nearby, first: SmallBand, second: SmallBand
   best = best_beside(frequency, first.band(), second.band(), count)
   expect best.map(pair => (Int(pair.f1), Int(pair.f2), Int(pair.margin)))
     == model_ranking([(frequency, 2)], first.list(), second.list()).first_items(count)
+}
+
+test "with mixes, the fewest hits come first, whatever their margin" {
+  site = Site([Carrier { frequency: 1000, guard: 5 }, Carrier { frequency: 1100, guard: 5 }])
+  first = Band { low: 1150, high: 1200, step: 50 }
+  second = Band { low: 5000, high: 5000, step: 1 }
+  expect best_pairs(Plane(site, first, second), 1) == [Pair { f1: 1200, f2: 5000, margin: 95 }]
+  expect best_pairs(Plane(site, first, second, 0), 1) == [Pair { f1: 1150, f2: 5000, margin: 45 }]
+}
+
+test "with mixes, it matches the model too" (
+  site: MixingSite,
+  guard: Few,
+  first: SmallBand,
+  second: SmallBand,
+  count: Few,
+) {
+  carriers = site.map(((frequency, width)) => Carrier { frequency, guard: width })
+  plane = Plane(Site(carriers), first.band(), second.band(), guard)
+  numbers = site.map(((frequency, width)) => (Int(frequency), Int(width)))
+  ranking = model_mix_ranking(numbers, guard, first.list(), second.list())
+  for limit in [Int(count), 99] {
+    expect best_pairs(plane, limit).map(pair => (Int(pair.f1), Int(pair.f2), Int(pair.margin)))
+      == ranking.first_items(limit)
+  }
 }
