@@ -8,21 +8,23 @@ import ./planes { Plane, is_within_limit }
 import ./ppm
 import ./ranking
 import ./report
-import ./site { Site }
+import ./site { Site, max_khz }
 import ./svg
 
 // Maps the pairs of new frequencies whose products, up to fifth order, miss every existing carrier.
 // Each line of CARRIERS has a frequency and the guard on each side of it. Everything is in kHz.
 data Options {
   carriers: cli.File,
-  first: Band,                    // the first transmitter's candidates
-  second: Band,                   // the second transmitter's candidates
-  out: cli.File,                  // where to save the picture, as .svg or .ppm
-  best: Count = 10,               // how many of the best clean pairs to print
+  first: Band,  // the first transmitter's candidates
+  second: Band,  // the second transmitter's candidates
+  out: cli.File,  // where to save the picture, as .svg or .ppm
+  best: Count = 10,  // how many of the best clean pairs to print
   max_pairs: Count = 25_000_000,  // the most pairs that the plane may have
+  mixes: MixGuard?,  // rank by mixes with the carriers, giving each new frequency this guard
 }
 
 type Count = Int where it >= 1, "must be at least 1"
+type MixGuard = Int where 0 <= it <= max_khz, "must be from 0 to 10^18 kHz"
 
 Options is cli.Cli {
   carriers as "CARRIERS",
@@ -30,7 +32,8 @@ Options is cli.Cli {
   second as "--second LOW:HIGH:STEP",
   out as "-o --out FILE",
   best as "--best N",
-  max_pairs as "--max-pairs N"
+  max_pairs as "--max-pairs N",
+  mixes as "--mixes GUARD"
 }
 
 type Failure = bad_input(Text) | too_many_pairs | write_failed(Text)
@@ -87,7 +90,7 @@ fn run(options: Options) {
     fail Failure.bad_input("--out would overwrite the list of carriers")
   }
 
-  plane = Plane(read_site(options.carriers), options.first, options.second)
+  plane = Plane(read_site(options.carriers), options.first, options.second, options.mixes)
   best = ranking.best_pairs(plane, options.best)
   tally = plane.tally()
 
@@ -100,7 +103,8 @@ fn run(options: Options) {
     fail Failure.write_failed("the picture wasn't saved: {e.unquoted()}")
   }
 
-  text = "{report.summary(plane, tally)}\n{report.best_table(best)}"
+  counts = report.summary(plane, tally) + report.hit_summary(plane)
+  text = "{counts}\n{report.best_table(plane, best)}"
   io.with_stdout(add => add(text)) catch e {
     fail Failure.write_failed("the output is incomplete: {e}")
   }

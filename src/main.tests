@@ -371,3 +371,103 @@ test "the output and the PPM match the model" (
     expect pixels.chunks(3).map(pixel => codec.hex(pixel)) == model_colors(verdicts)
   })
 }
+
+const hilltop = """
+  # The carriers on a made-up VHF and UHF hilltop site.
+  # kHz   guard
+  146940  25    # amateur repeater
+  148150  25    # civil air patrol
+  151325  25    # forestry
+  152480  50    # paging
+  153890  25    # fire
+  155340  25    # ambulance
+  156800  75    # marine distress
+  158730  25    # police
+  160950  25    # railway
+  162550  50    # weather
+  163250  25    # hospital paging
+  4625    10    # HF link
+  310000  100   # telemetry
+  453550  25    # transit
+  462675  25    # business
+  467900  25    # business
+  618000  150   # studio link
+  770500  100   # public safety
+
+  """
+
+test "--mixes counts the pairs with hits, and lists those with the fewest" with scenarios {
+  stdout = """
+    Clean pairs: 39921 of 58081
+    Dirty at order 1: 7014
+    Dirty at order 2: 2268
+    Dirty at order 3: 4258
+    Dirty at order 4: 2331
+    Dirty at order 5: 2289
+    Clean with a two-signal hit: 27331
+    Clean with no hit: 10
+
+    Best  f1 kHz  f2 kHz  Margin kHz  Two-signal  Three-signal
+       1  151725  160500         375           0             0
+       2  151725  161450         375           0             0
+       3  151725  161475         375           0             0
+       4  156375  156400         275           0             0
+       5  153800  160500          65           0             0
+
+    """
+  with_tool(() => {
+    write_file("site", hilltop)
+    result = run_command(
+      "site --first 151000:157000:25 --second 156000:162000:25 --mixes 12 --best 5 -o map.svg"
+    )
+    expect result == CommandResult { stdout }
+  })
+}
+
+test "a pair counts both ways round but is listed once, and f1 = f2 isn't studied" with scenarios {
+  stdout = """
+    Clean pairs: 16 of 16
+    Dirty at order 1: 0
+    Dirty at order 2: 0
+    Dirty at order 3: 0
+    Dirty at order 4: 0
+    Dirty at order 5: 0
+    Clean with a two-signal hit: 6
+    Clean with no hit: 6
+
+    Best  f1 kHz  f2 kHz  Margin kHz  Two-signal  Three-signal
+       1    1280    1320          95           0             0
+       2    1240    1280          55           0             0
+       3    1240    1320          15           0             0
+       4    1200    1240          15           2             0
+       5    1200    1280          15           2             0
+       6    1200    1320          15           2             0
+
+    """
+  with_tool(() => {
+    write_file("site", "1000 5\n1100 5\n")
+    result = run_command("site --first 1200:1320:40 --second 1200:1320:40 --mixes 0 -o map.svg")
+    expect result == CommandResult { stdout }
+  })
+}
+
+test "--mixes takes just a guard" with scenarios {
+  with_tool(() => {
+    command = "site {band_options} -o map.ppm --mixes"
+    expect run_command("{command} {each(-1, max_khz + 1)}")
+      == refusal("--mixes: must be from 0 to 10^18 kHz (see --help)")
+    expect run_command("{command} {each("12.5", "wide")}")
+      == refusal("--mixes has to be an integer (see --help)")
+    expect read_file_bytes("map.ppm") is none
+    expect run_command("{command} {each(0, max_khz)}").exit_code == 0
+  })
+}
+
+test "--max-pairs applies with --mixes too" with scenarios {
+  with_tool(() => {
+    command = "site {band_options} --mixes 1 -o map.ppm --max-pairs"
+    expect run_command("{command} 5") == size_refusal("3 by 2", 5)
+    expect read_file_bytes("map.ppm") is none
+    expect run_command("{command} 6").exit_code == 0
+  })
+}

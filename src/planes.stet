@@ -37,6 +37,13 @@ pub fn Plane.hit_count(self, f1: Frequency, f2: Frequency) -> HitCount {
   mixes.count_at(@first.index_of(f1), @second.index_of(f2))
 }
 
+// The hits at a place in the plane, if its pair is studied.
+pub fn Plane.hits_at(self, x: Int, y: Int) -> HitCount? {
+  mixes = try @mixes
+  if @rows[y][x] is :dirty(_) or @first.at(x) == @second.at(y) { return none }
+  mixes.count_at(x, y)
+}
+
 // The number of pairs may not fit in an Int.
 pub fn is_within_limit(first: Band, second: Band, max_pairs: Int) -> Bool {
   i128(first.count()) * second.count() <= max_pairs
@@ -109,6 +116,22 @@ pub fn Plane.tally(self) -> Tally {
         }
         :dirty(order) => tally.dirty_by_order[order - 1] += 1
       }
+    }
+  }
+
+  tally
+}
+
+// How many studied pairs have a two-signal hit, and how many have no hit of either kind.
+pub data HitTally { two_signal_hit: Int = 0, no_hit: Int = 0 }
+
+pub fn Plane.hit_tally(self) -> HitTally {
+  var tally = HitTally {}
+  for y, row in @rows {
+    for x in 0..row.size {
+      hits = @hits_at(x, y) else continue
+      if hits.two_signal > 0 { tally.two_signal_hit += 1 }
+      if hits == HitCount {} { tally.no_hit += 1 }
     }
   }
 

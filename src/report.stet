@@ -28,13 +28,28 @@ pub fn summary(plane: Plane, tally: Tally) -> Text {
   text
 }
 
-pub fn best_table(best: [Pair]) -> Text {
+// The lines that follow those counts, if there are mixes.
+pub fn hit_summary(plane: Plane) -> Text {
+  if plane.mixes is none { return "" }
+
+  tally = plane.hit_tally()
+  "Clean with a two-signal hit: {tally.two_signal_hit}\nClean with no hit: {tally.no_hit}\n"
+}
+
+pub fn best_table(plane: Plane, best: [Pair]) -> Text {
   if best.is_empty() { return "No pair of two different frequencies is clean.\n" }
 
   var rows: List<List<Text>> = [["Best", "f1 kHz", "f2 kHz", "Margin kHz"]]
+  if plane.mixes is not none { rows[0].append(["Two-signal", "Three-signal"]) }
   for index, pair in best {
-    rows.push(["{index + 1}", "{pair.f1}", "{pair.f2}", "{pair.margin}"])
+    var row: List<Text> = ["{index + 1}", "{pair.f1}", "{pair.f2}", "{pair.margin}"]
+    if plane.mixes is not none {
+      hits = plane.hit_count(pair.f1, pair.f2)
+      row.append(["{hits.two_signal}", "{hits.three_signal}"])
+    }
+
+    rows.push(row)
   }
 
-  unicode.format_table(rows, [:right, :right, :right, :right])
+  unicode.format_table(rows, [:right, :right, :right, :right, :right, :right])
 }
