@@ -15,13 +15,14 @@ import ./svg
 // Each line of CARRIERS has a frequency and the guard on each side of it. Everything is in kHz.
 data Options {
   carriers: cli.File,
-  first: Band,  // the first transmitter's candidates
-  second: Band,  // the second transmitter's candidates
-  out: cli.File,  // where to save the picture, as .svg or .ppm
-  best: Count = 10,  // how many of the best clean pairs to print
+  first: Band,                    // the first transmitter's candidates
+  second: Band,                   // the second transmitter's candidates
+  out: cli.File,                  // where to save the picture, as .svg or .ppm
+  best: Count = 10,               // how many of the best clean pairs to print
   max_pairs: Count = 25_000_000,  // the most pairs that the plane may have
-  mixes: MixGuard?,  // rank by mixes with the carriers, giving each new frequency this guard
-}
+  mixes: MixGuard?,               // rank by mixes with the carriers, with this guard on f1 and f2
+  hits: Bool,                     // with --mixes, say what each listed pair's hits are
+} where not hits or mixes is not none, "--hits needs --mixes"
 
 type Count = Int where it >= 1, "must be at least 1"
 type MixGuard = Int where 0 <= it <= max_khz, "must be from 0 to 10^18 kHz"
@@ -105,7 +106,12 @@ fn run(options: Options) {
 
   counts = report.summary(plane, tally) + report.hit_summary(plane)
   text = "{counts}\n{report.best_table(plane, best)}"
-  io.with_stdout(add => add(text)) catch e {
+  io.with_stdout(add => {
+    add(text)
+    if options.hits and plane.mixes is some(mixes) {
+      for pair in best { add(report.hit_list(pair, mixes.hits_of(pair.f1, pair.f2))) }
+    }
+  }) catch e {
     fail Failure.write_failed("the output is incomplete: {e}")
   }
 }

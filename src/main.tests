@@ -471,3 +471,168 @@ test "--max-pairs applies with --mixes too" with scenarios {
     expect run_command("{command} 6").exit_code == 0
   })
 }
+
+test "--hits gives the two-signal hits first, and each kind by the frequency that's hit"
+    with scenarios {
+  stdout = """
+    Clean pairs: 1 of 1
+    Dirty at order 1: 0
+    Dirty at order 2: 0
+    Dirty at order 3: 0
+    Dirty at order 4: 0
+    Dirty at order 5: 0
+    Clean with a two-signal hit: 1
+    Clean with no hit: 0
+
+    Best  f1 kHz  f2 kHz  Margin kHz  Two-signal  Three-signal
+       1  153200  160150         665           1             4
+
+    Hits of 153200 and 160150:
+    2*153200 - 153890 gives 152510, on 152480
+    153890 + 158730 - 160150 gives 152470, on 152480
+    152480 + 160150 - 158730 gives 153900, on 153890
+    152480 + 160150 - 153890 gives 158740, on 158730
+    153890 + 158730 - 152480 gives 160140, on 160150
+
+    """
+  with_tool(() => {
+    write_file("site", "151325 25\n152480 50\n153890 25\n158730 25\n160950 25\n162550 50\n")
+    result = run_command(
+      "site --first 153200:153200:25 --second 160150:160150:25 --mixes 12 --hits -o map.svg"
+    )
+    expect result == CommandResult { stdout }
+  })
+}
+
+test "--hits has each listed pair in turn, even one with none" with scenarios {
+  stdout = """
+    Clean pairs: 4 of 4
+    Dirty at order 1: 0
+    Dirty at order 2: 0
+    Dirty at order 3: 0
+    Dirty at order 4: 0
+    Dirty at order 5: 0
+    Clean with a two-signal hit: 3
+    Clean with no hit: 1
+
+    Best  f1 kHz  f2 kHz  Margin kHz  Two-signal  Three-signal
+       1    1206    5000         101           0             0
+       2    1205    5000         100           1             0
+       3    1204    5000          99           1             0
+       4    1203    5000          98           2             0
+
+    Hits of 1206 and 5000:
+    none
+
+    Hits of 1205 and 5000:
+    2*1100 - 1205 gives 995, on 1000
+
+    Hits of 1204 and 5000:
+    2*1100 - 1204 gives 996, on 1000
+
+    Hits of 1203 and 5000:
+    2*1100 - 1203 gives 997, on 1000
+    2*1100 - 1000 gives 1200, on 1203
+
+    """
+  with_tool(() => {
+    write_file("site", "1000 5\n1100 5\n")
+    result =
+      run_command("site --first 1203:1206:1 --second 5000:5000:1 --mixes 3 --hits -o map.svg")
+    expect result == CommandResult { stdout }
+  })
+}
+
+test "a repeated carrier has its widest guard, and a mix in two guards is two hits" with scenarios {
+  stdout = """
+    Clean pairs: 1 of 1
+    Dirty at order 1: 0
+    Dirty at order 2: 0
+    Dirty at order 3: 0
+    Dirty at order 4: 0
+    Dirty at order 5: 0
+    Clean with a two-signal hit: 1
+    Clean with no hit: 0
+
+    Best  f1 kHz  f2 kHz  Margin kHz  Two-signal  Three-signal
+       1    1053    7000          37           2             0
+
+    Hits of 1053 and 7000:
+    2*1053 - 1000 gives 1106, on 1100
+    2*1053 - 1000 gives 1106, on 1104
+
+    """
+  with_tool(() => {
+    write_file("site", "1100 2\n1000 0\n1100 10\n1104 5\n1000 0\n")
+    result =
+      run_command("site --first 1053:1053:1 --second 7000:7000:1 --mixes 0 --hits -o map.ppm")
+    expect result == CommandResult { stdout }
+  })
+}
+
+test "--hits gives a mix without its sign" with scenarios {
+  stdout = """
+    Clean pairs: 1 of 1
+    Dirty at order 1: 0
+    Dirty at order 2: 0
+    Dirty at order 3: 0
+    Dirty at order 4: 0
+    Dirty at order 5: 0
+    Clean with a two-signal hit: 1
+    Clean with no hit: 0
+
+    Best  f1 kHz  f2 kHz  Margin kHz  Two-signal  Three-signal
+       1    1000    5700         300           1             3
+
+    Hits of 1000 and 5700:
+    2*1000 - 2300 gives 300, on 300
+    2300 + 5700 - 9000 gives 1000, on 1000
+    1000 + 5700 - 9000 gives 2300, on 2300
+    1000 + 2300 - 9000 gives 5700, on 5700
+
+    """
+  with_tool(() => {
+    write_file("site", "300 0\n2300 0\n9000 0\n")
+    result =
+      run_command("site --first 1000:1000:1 --second 5700:5700:1 --mixes 0 --hits -o map.svg")
+    expect result == CommandResult { stdout }
+  })
+}
+
+test "--hits adds nothing if no pair is listed" with scenarios {
+  stdout = """
+    Clean pairs: 0 of 3
+    Dirty at order 1: 3
+    Dirty at order 2: 0
+    Dirty at order 3: 0
+    Dirty at order 4: 0
+    Dirty at order 5: 0
+    Clean with a two-signal hit: 0
+    Clean with no hit: 0
+
+    No pair of two different frequencies is clean.
+
+    """
+  with_tool(() => {
+    write_file("site", "1000 5\n")
+    result = run_command("site --first 995:1005:5 --second 2000:2000:1 --mixes 0 --hits -o map.svg")
+    expect result == CommandResult { stdout }
+  })
+}
+
+test "--hits without --mixes is refused" with scenarios {
+  with_tool(() => {
+    write_file("site", "1000 5\n1100 5\n")
+    expect run_command("site --first 1203:1206:1 --second 5000:5000:1 --hits -o map.svg")
+      == refusal("--hits needs --mixes (see --help)")
+    expect read_file("map.svg") is none
+  })
+}
+
+test "--help describes --mixes and --hits" with scenarios {
+  with_tool(() => {
+    lines = run_command("--help").stdout.lines().map(line => copy line)
+    expect lines.any(line => line.contains("--mixes GUARD") and line.contains("rank by mixes"))
+    expect lines.any(line => line.contains("--hits") and line.contains("each listed pair's hits"))
+  })
+}

@@ -1,5 +1,6 @@
 // The text that the command prints.
 import unicode
+import ./hits { Hits }
 import ./planes { Plane, Tally }
 import ./ranking { Pair }
 
@@ -52,4 +53,19 @@ pub fn best_table(plane: Plane, best: [Pair]) -> Text {
   }
 
   unicode.format_table(rows, [:right, :right, :right, :right, :right, :right])
+}
+
+// What a listed pair's hits are, after a blank line.
+pub fn hit_list(pair: Pair, hits: Hits) -> Text {
+  var text = "\nHits of {pair.f1} and {pair.f2}:\n"
+  for hit in hits.two_signal {
+    text.add("2*{hit.a} - {hit.b} gives {hit.mix()}, on {hit.on}\n")
+  }
+
+  for hit in hits.three_signal {
+    text.add("{hit.a} + {hit.b} - {hit.c} gives {hit.mix()}, on {hit.on}\n")
+  }
+
+  if hits.two_signal.is_empty() and hits.three_signal.is_empty() { text.add("none\n") }
+  text
 }
