@@ -1,9 +1,12 @@
 // These tests run the real main on a simulated machine.
 import codec
 import server/scenarios { CommandResult, read_file, read_file_bytes, run_command, write_file }
-import ./model { model_ranking, model_tints, model_verdict }
+import ./model {
+  model_grey, model_hits, model_margin, model_mix_ranking, model_ranking, model_tints,
+  model_verdict,
+}
 import ./palette { shade }
-import ./samples { Few, FewCarriers, SmallBand }
+import ./samples { Few, FewCarriers, MixingSite, SmallBand }
 
 const band_options = "--first 1000:1020:10 --second 1020:1030:10"
 const three_carriers = "152480 50\n153890 25\n155340 25\n"
@@ -634,5 +637,92 @@ test "--help describes --mixes and --hits" with scenarios {
     lines = run_command("--help").stdout.lines().map(line => copy line)
     expect lines.any(line => line.contains("--mixes GUARD") and line.contains("rank by mixes"))
     expect lines.any(line => line.contains("--hits") and line.contains("each listed pair's hits"))
+  })
+}
+
+// Each pair's numbers of two-signal and three-signal hits, row by row, if it's studied.
+fn model_hit_counts(
+  carriers: [(Int, Int)],
+  guard: Int,
+  first: [Int],
+  second: [Int],
+) -> List<(Int, Int)?> {
+  second.flat_map(f2 => first.map(f1 => {
+    if f1 == f2 or model_margin(carriers, f1, f2) is none { return none }
+    (two_signal, three_signal) = model_hits(carriers, guard, f1, f2)
+    some((two_signal.size, three_signal.size))
+  }))
+}
+
+// The table and the lists of hits.
+fn model_mix_listing(carriers: [(Int, Int)], guard: Int, best: [(Int, Int, Int)]) -> (Text, Text) {
+  if best.is_empty() {
+    return ("No pair of two different frequencies is clean.\n", "")
+  }
+
+  var rows = "Best  f1 kHz  f2 kHz  Margin kHz  Two-signal  Three-signal\n", lists = ""
+  for index, (f1, f2, margin) in best {
+    (twos, threes) = model_hits(carriers, guard, f1, f2)
+    rows.add("{column(index + 1, 4)}{column(f1, 8)}{column(f2, 8)}{column(margin, 12)}")
+    rows.add("{column(twos.size, 12)}{column(threes.size, 14)}\n")
+
+    lists.add("\nHits of {f1} and {f2}:\n")
+    if twos.size + threes.size == 0 { lists.add("none\n") }
+    for hit in twos + threes {
+      lists.add(match hit {
+        [on, a, b] => "2*{a} - {b} gives {(2 * a - b).abs()}, on {on}\n"
+        [on, a, b, c] => "{a} + {b} - {c} gives {(a + b - c).abs()}, on {on}\n"
+        else => panic("not a hit")
+      })
+    }
+  }
+
+  (rows, lists)
+}
+
+test "with --mixes, the output and the PPM match the model" (
+  site: MixingSite,
+  guard: Few,
+  first: SmallBand,
+  second: SmallBand,
+  runners_up: Few,
+) with scenarios {
+  carriers = site.map(((frequency, width)) => (Int(frequency), Int(width)))
+  verdicts = model_verdicts(carriers, first.list(), second.list())
+  hit_counts = model_hit_counts(carriers, guard, first.list(), second.list())
+  is_grey = hit_counts.map(hits => hits is some((twos, _)) and twos > 0)
+  best = model_mix_ranking(carriers, guard, first.list(), second.list())
+  (rows, lists) = model_mix_listing(carriers, guard, best.first_items(1 + runners_up))
+
+  var stdout = model_output(verdicts, []).lines()[..6].join("\n")
+  stdout.add("\nClean with a two-signal hit: {is_grey.count(is_hit => is_hit)}\n")
+  stdout.add("Clean with no hit: {hit_counts.count(hits => hits is some((0, 0)))}\n\n{rows}")
+
+  var colors = model_colors(verdicts)
+  for at, is_hit in is_grey {
+    if is_hit { colors[at] = model_grey }
+  }
+
+  options = "--first {first.band()} --second {second.band()} --best {1 + runners_up}"
+  with_tool(() => {
+    write_site(carriers)
+    expect run_command("site {options} --mixes {guard} --hits -o map.svg")
+      == CommandResult { stdout: stdout + lists }
+    expect run_command("site {options} --mixes {guard} -o map.ppm") == CommandResult { stdout }
+
+    image = read_file_bytes("map.ppm") else panic("it wasn't saved")
+    header = "P6\n{first.list().size} {second.list().size}\n255\n"
+    pixels = image.strip_prefix(header) else panic("the header is wrong")
+    expect pixels.chunks(3).map(pixel => codec.hex(pixel)) == colors
+  })
+}
+
+test "the shades stay as they are, even if the widest margin's pair is grey" with scenarios {
+  with_tool(() => {
+    write_file("site", "1000 5\n1100 5\n")
+    command = "site --first 1150:1200:50 --second 5000:5000:1 -o map.ppm"
+    expect run_command("{command} --mixes 0").exit_code == 0
+    image = read_file_bytes("map.ppm") else panic("it wasn't saved")
+    expect "#{codec.hex(image.last_items(6))}" == shade(45, 95).css() + model_grey
   })
 }

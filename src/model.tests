@@ -47,6 +47,7 @@ pub fn model_ranking(carriers: [(Int, Int)], first: [Int], second: [Int]) -> Lis
 
 // The colour of each order from the first, as it's written in hex.
 pub const model_tints: List<Text> = ["ffe066", "f9a03f", "ec5b38", "c92a52", "8a1c5c"]
+pub const model_grey = "808080"
 
 // A clean pair's two-signal hits as [on, A, B], and its three-signal hits as [on, A, B, C], in
 // order.

@@ -1,6 +1,7 @@
 // The colours of verdicts. Clean pairs are cool, and dirty ones are warm, which also tells them
 // apart for people who confuse red and green.
 import shading { Rgb, srgb }
+import ./planes { Plane }
 import ./verdicts { Margin, Order, Verdict }
 
 // A colour as it's saved, in sRGB.
@@ -69,6 +70,15 @@ pub fn pixel_for(verdict: Verdict, widest_margin: Int) -> Pixel {
     :clean(margin) => shade(margin, widest_margin)
     :dirty(order) => tint(order)
   }
+}
+
+// It's neither warm nor cool, and far from both ends of the scale.
+pub const grey = Pixel { red: 0x80, green: 0x80, blue: 0x80 }
+
+// A pair with a two-signal hit is grey, and any other has its verdict's colour.
+pub fn pixel_at(plane: Plane, x: Int, y: Int, widest_margin: Int) -> Pixel {
+  if plane.hits_at(x, y) is some(hits) and hits.two_signal > 0 { return grey }
+  pixel_for(plane.rows[y][x], widest_margin)
 }
 
 // This holds even if the two pixels are in different pictures.

@@ -31,3 +31,15 @@ test "a shade is within 1 of the exact blend, in each of red, green and blue" {
     expect (Int(shown.blue) - exact.blue).abs() <= 1
   }
 }
+
+fn distance_from_grey(pixel: Pixel) -> Int {
+  (Int(pixel.red) - grey.red).abs()
+    + (Int(pixel.green) - grey.green).abs()
+    + (Int(pixel.blue) - grey.blue).abs()
+}
+
+test "the grey is plainly unlike every shade and tint" {
+  expect grey.red == grey.green and grey.green == grey.blue
+  for pixel in scale { expect distance_from_grey(pixel) > 100 }
+  for pixel in tints { expect distance_from_grey(pixel) > 100 }
+}

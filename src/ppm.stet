@@ -1,5 +1,5 @@
 // Draws the plane as a binary PPM, with one pixel for each pair and nothing else.
-import ./palette { Pixel, pixel_for }
+import ./palette { Pixel, pixel_at }
 import ./planes { Plane }
 
 spec fn header(width: Int, height: Int) -> [u8] { "P6\n{width} {height}\n255\n" }
@@ -23,7 +23,7 @@ pub fn draw(plane: Plane, widest_margin: Int) -> List<u8> {
   claim result.size == start + 3 * width * height
   claim every y in 0..height {
     every x in 0..width {
-      has_pixel(result, start, y * width + x, pixel_for(plane.rows[y][x], widest_margin))
+      has_pixel(result, start, y * width + x, pixel_at(plane, x, y, widest_margin))
     }
   }
 
@@ -34,18 +34,18 @@ pub fn draw(plane: Plane, widest_margin: Int) -> List<u8> {
     // The rows above are in place.
     invariant every above in 0..y {
       every x in 0..width {
-        has_pixel(image, start, above * width + x, pixel_for(plane.rows[above][x], widest_margin))
+        has_pixel(image, start, above * width + x, pixel_at(plane, x, above, widest_margin))
       }
     }
 
     spec before = image
-    for x, verdict in row {
+    for x in 0..row.size {
       invariant image.size == before.size + 3 * x and before.is_prefix_of(image)
       invariant every left in 0..x {
-        has_pixel(image, start, y * width + left, pixel_for(row[left], widest_margin))
+        has_pixel(image, start, y * width + left, pixel_at(plane, left, y, widest_margin))
       }
 
-      pixel = pixel_for(verdict, widest_margin)
+      pixel = pixel_at(plane, x, y, widest_margin)
       image.extend([pixel.red, pixel.green, pixel.blue])
     }
   }

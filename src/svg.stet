@@ -1,7 +1,7 @@
 // Draws the plane as an SVG chart, with axes, a legend and marks on the best pairs.
 import markup
 import ./axes { Axis }
-import ./palette { Pixel, pixel_for, shade, tint }
+import ./palette { Pixel, pixel_at, shade, tint }
 import ./planes { Plane, Tally }
 import ./ranking { Pair }
 import ./verdicts { max_order }
@@ -52,7 +52,7 @@ fn cells(plane: Plane, widest_margin: Int) -> List<Html> {
   var outlines = Map<Pixel, Text>()
   for y, row in plane.rows {
     var x = 0
-    pixels = row.map(verdict => pixel_for(verdict, widest_margin))
+    pixels = List.filled_by(row.size, column => pixel_at(plane, column, y, widest_margin))
     for run in pixels.chunks_by(pixel => pixel) {
       outlines.get_or_insert(run[0], "").add("M{x} {y}h{run.size}v1H{x}z")
       x += run.size

@@ -1,9 +1,10 @@
 import codec
 import ./bands { Band }
 import ./model { model_margin, model_ranking, model_tints, model_verdict }
+import ./palette { pixel_for }
 import ./ppm
 import ./ranking { best_pairs }
-import ./samples { Few, FewCarriers, SmallBand }
+import ./samples { Few, FewCarriers, MixingSite, SmallBand }
 import ./site { Carrier, Frequency, Site, max_khz }
 import ./svg_reader { Element, Point, read_elements }
 
@@ -197,9 +198,14 @@ test "the first label above isn't cut off when the labels beside are short" {
   expect label.place().x >= digit_width * F64(label.text.size) / 2
 }
 
-fn plane_of(carriers: [(Int, Int)], first: SmallBand, second: SmallBand) -> Plane {
+fn plane_of(
+  carriers: [(Int, Int)],
+  first: SmallBand,
+  second: SmallBand,
+  mix_guard: Few? = none,
+) -> Plane {
   site = Site(carriers.map(((frequency, guard)) => Carrier { frequency, guard }))
-  Plane(site, first.band(), second.band())
+  Plane(site, first.band(), second.band(), mix_guard)
 }
 
 // The centres of the circles of this radius, on the cells or else in the legend.
@@ -320,4 +326,20 @@ test "the scale goes evenly from 0 to the widest margin" (
   expect page.text("0").place().x == left
   end = page.text("{widest} kHz")
   expect end.place().x == left + 3 * 81 and end.attribute("text-anchor") == "end"
+}
+
+fn numbers_of(site: MixingSite) -> List<(Int, Int)> {
+  site.map(((frequency, guard)) => (Int(frequency), Int(guard)))
+}
+
+test "with mixes, the cells are the PPM's pixels too" (
+  site: MixingSite,
+  guard: Few,
+  first: SmallBand,
+  second: SmallBand,
+) {
+  plane = plane_of(numbers_of(site), first, second, guard)
+  (width, height) = (first.list().size, second.list().size)
+  expect painted_cells(chart_of(plane), width, height)
+    == ppm.draw(plane, plane.tally().widest_margin).last_items(3 * width * height)
 }
