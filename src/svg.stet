@@ -1,7 +1,7 @@
 // Draws the plane as an SVG chart, with axes, a legend and marks on the best pairs.
 import markup
 import ./axes { Axis }
-import ./palette { Pixel, pixel_at, shade, tint }
+import ./palette { Pixel, grey, pixel_at, shade, tint }
 import ./planes { Plane, Tally }
 import ./ranking { Pair }
 import ./verdicts { max_order }
@@ -37,8 +37,7 @@ pub fn draw(plane: Plane, tally: Tally, best: [Pair]) -> Text {
     {marks(marked, across, down)}
     <g transform="translate({legend_left} 0)">
     {clean_legend(tally)}
-    {dirty_legend(tally)}
-    {best_legend(marked)}
+    {lower_legend(plane, tally, marked)}
     </g>
     </g>
     </svg>
@@ -130,6 +129,19 @@ fn clean_legend(tally: Tally) -> Html {
     """
 }
 
+// Grey pairs are clean, so their key goes under the scale, and moves the rest down.
+fn lower_legend(plane: Plane, tally: Tally, best: [Pair]) -> Html {
+  rest: Html = "{dirty_legend(tally)}\n{best_legend(plane, best)}"
+  mixes = plane.mixes else return rest
+
+  """
+    <text y="110">Mix guard: {mixes.guard} kHz</text>
+    <rect y="122" width="18" height="18" fill="{grey.css()}"/>
+    <text x="28" y="136">Two-signal hit: {pairs_text(plane.hit_tally().two_signal_hit)}</text>
+    <g transform="translate(0 52)">{rest}</g>
+    """
+}
+
 fn dirty_legend(tally: Tally) -> Html {
   var entries = List<Html>()
   for order in 1..=max_order {
@@ -144,10 +156,22 @@ fn dirty_legend(tally: Tally) -> Html {
   "<text y='130' font-weight='bold'>Dirty, by the lowest order that hits</text>\n{entries}"
 }
 
-fn best_legend(best: [Pair]) -> Html {
+fn best_legend(plane: Plane, best: [Pair]) -> Html {
   pair = best.first() else return ""
+  hits = plane.hit_count(pair.f1, pair.f2)
+  hit_lines: Html = if plane.mixes is none {
+    ""
+  } else {
+    """
+      <text x="28" y="384">Two-signal hits: {hits.two_signal}</text>
+      <text x="28" y="402">Three-signal hits: {hits.three_signal}</text>
+
+      """
+  }
+
+  y = if plane.mixes is none { 394 } else { 430 }
   runners_up: Html = if best.size > 1 {
-    "{dot(9, 394)}<text x='28' y='398'>The next {best.size - 1}</text>"
+    "{dot(9, F64(y))}<text x='28' y='{y + 4}'>The next {best.size - 1}</text>"
   } else {
     ""
   }
@@ -157,7 +181,7 @@ fn best_legend(best: [Pair]) -> Html {
     <text x="28" y="330">f1 = {pair.f1} kHz</text>
     <text x="28" y="348">f2 = {pair.f2} kHz</text>
     <text x="28" y="366">Margin {pair.margin} kHz</text>
-    {runners_up}
+    {hit_lines}{runners_up}
     """
 }
 

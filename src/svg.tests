@@ -1,6 +1,9 @@
 import codec
 import ./bands { Band }
-import ./model { model_margin, model_ranking, model_tints, model_verdict }
+import ./model {
+  model_grey, model_hits, model_margin, model_mix_ranking, model_ranking, model_tints,
+  model_verdict,
+}
 import ./palette { pixel_for }
 import ./ppm
 import ./ranking { best_pairs }
@@ -220,9 +223,19 @@ fn is_key_for(point: Point, text: Element) -> Bool {
 }
 
 // The first ten listed pairs are marked, and only the best is ringed.
-fn check_marks(carriers: [(Int, Int)], first: SmallBand, second: SmallBand, best_count: Int) {
-  page = page_of(plane_of(carriers, first, second), best_count)
-  ranking = model_ranking(carriers, first.list(), second.list())
+fn check_marks(
+  carriers: [(Int, Int)],
+  first: SmallBand,
+  second: SmallBand,
+  best_count: Int,
+  mix_guard: Few? = none,
+) {
+  page = page_of(plane_of(carriers, first, second, mix_guard), best_count)
+  ranking = match mix_guard {
+    some(guard) => model_mix_ranking(carriers, guard, first.list(), second.list())
+    none => model_ranking(carriers, first.list(), second.list())
+  }
+
   best = ranking.first_items(min(best_count, 10))
   places = best.map(((f1, f2, _)) => {
     page.middle_of((f1 - first.low) / first.step, (f2 - second.low) / second.step)
@@ -243,6 +256,14 @@ fn check_marks(carriers: [(Int, Int)], first: SmallBand, second: SmallBand, best
   expect page.text("f1 = ").text == "f1 = {f1} kHz"
   expect page.text("f2 = ").text == "f2 = {f2} kHz"
   expect page.all("text").any(label => label.text == "Margin {margin} kHz")
+
+  if mix_guard is some(guard) {
+    (twos, threes) = model_hits(carriers, guard, f1, f2)
+    expect page.text("Two-signal hits:").text == "Two-signal hits: {twos.size}"
+    expect page.text("Three-signal hits:").text == "Three-signal hits: {threes.size}"
+  } else {
+    expect not page.all("text").any(label => label.text.contains("signal"))
+  }
 
   if best.size == 1 {
     expect not page.all("text").any(label => label.text.starts_with("The next"))
@@ -342,4 +363,48 @@ test "with mixes, the cells are the PPM's pixels too" (
   (width, height) = (first.list().size, second.list().size)
   expect painted_cells(chart_of(plane), width, height)
     == ppm.draw(plane, plane.tally().widest_margin).last_items(3 * width * height)
+}
+
+test "with mixes, the marks and the legend follow the new order" (
+  site: MixingSite,
+  guard: Few,
+  first: SmallBand,
+  second: SmallBand,
+  best_count: BestCount,
+) {
+  check_marks(numbers_of(site), first, second, best_count, guard)
+}
+
+test "the legend gives the guard, and the grey with its number of cells" (
+  site: MixingSite,
+  guard: Few,
+  first: SmallBand,
+  second: SmallBand,
+) {
+  plane = plane_of(numbers_of(site), first, second, guard)
+  page = page_of(plane)
+  painted = painted_cells(chart_of(plane), first.list().size, second.list().size)
+  count = painted.chunks(3).filter(cell => codec.hex(cell) == model_grey).size
+
+  label = page.text("Two-signal hit:")
+  expect label.text == "Two-signal hit: {pairs_of(count)}"
+  swatches = page.all("rect").filter(rect => is_key_for(rect.place(), label))
+  expect swatches.map(swatch => swatch.attribute("fill")) == ["#{model_grey}"]
+  expect page.text("Mix guard:").text == "Mix guard: {guard} kHz"
+}
+
+test "with mixes, the legend fits on the shortest page, and its lines don't overlap" {
+  site = Site([Carrier { frequency: 1000, guard: 2 }, Carrier { frequency: 1100, guard: 2 }])
+  page = page_of(Plane(site, band_of(5000, 1, 2), band_of(17_000, 1, 481), max_khz))
+  root = page.elements[0]
+  lines = page.all("text").filter(text => text.place().x > page.bottom_right.x)
+  expect page.text("The next").text == "The next 9"
+
+  for i, line in lines {
+    expect line.place().y + 13 < root.number("height")
+    expect not has_number(line) or span_of(line).1 <= root.number("width")
+
+    // The two ends of the scale share a line.
+    expect i == 0 or lines[i - 1].text == "0" or line.place().y - lines[i - 1].place().y > 13
+  }
 }
