@@ -23,6 +23,9 @@ pub spec fn gap(khz: Int, carrier: Carrier) -> Int {
   (khz - carrier.frequency).abs() - carrier.guard
 }
 
+// Whether a mix, taken without its sign, is within a carrier's guard.
+pub spec fn lands_on(mix: Int, victim: Carrier) -> Bool { gap(mix.abs(), victim) <= 0 }
+
 // The carriers are in order of their guards' low edges. A wide guard can end above those that come
 // after it, so `reaches[i]` holds the highest edge among the carriers up to and including i.
 pub type Site { pub readonly carriers: List<Carrier>, reaches: List<Int> }
@@ -66,9 +69,23 @@ pub fn Site.clearance(self, product: Product) -> Int {
 }
 
 // Carriers with the same frequency are one transmitter, with the widest of their guards.
+pub spec fn are_merged(transmitters: [Carrier], carriers: [Carrier]) -> Bool {
+  transmitters.all_distinct(each => each.frequency)
+    and (every each in transmitters { carriers.has(each) })
+    and every carrier in carriers {
+      any each in transmitters {
+        each.frequency == carrier.frequency and each.guard >= carrier.guard
+      }
+    }
+}
+
 pub fn Site.transmitters(self) -> List<Carrier> {
+  claim are_merged(result, @carriers)
+
   var transmitters = List<Carrier>()
-  for carrier in @carriers {
+  for index, carrier in @carriers {
+    invariant are_merged(transmitters, @carriers[..index])
+
     match transmitters.find_where(known => known.frequency == carrier.frequency) {
       some(at) => if carrier.guard > transmitters[at].guard { transmitters[at] = carrier }
       none => transmitters.push(carrier)
