@@ -1,5 +1,8 @@
 // Lists the mixes that a pair of new transmitters brings to the site, and whom they land on.
-import ./site { Carrier, Frequency }
+part proofs/hits
+
+import ./hit_sums { pair_threes, pair_twos, threes_among, threes_with, twos_among, twos_with }
+import ./site { Carrier, Frequency, are_apart, lands_on }
 
 // 2a − b is within the guard of the transmitter at `on`.
 pub data TwoSignalHit { a: Frequency, b: Frequency, on: Frequency }
@@ -13,8 +16,68 @@ pub data Hits { two_signal: List<TwoSignalHit>, three_signal: List<ThreeSignalHi
 pub fn TwoSignalHit.mix(self) -> Int { (2 * @a - @b).abs() }
 pub fn ThreeSignalHit.mix(self) -> Int { (@a + @b - @c).abs() }
 
+spec fn is_among(transmitters: [Carrier], khz: Int) -> Bool {
+  any each in transmitters { each.frequency == khz }
+}
+
+spec fn is_guarded(transmitters: [Carrier], on: Int, mix: Int) -> Bool {
+  any each in transmitters { each.frequency == on and lands_on(mix, each) }
+}
+
+// What a hit is. A frequency may be among these more than once, and then any of its guards will do.
+pub spec fn TwoSignalHit.is_real(self, transmitters: [Carrier]) -> Bool {
+  is_among(transmitters, @a)
+    and is_among(transmitters, @b)
+    and @a != @b
+    and @on != @a
+    and @on != @b
+    and is_guarded(transmitters, @on, 2 * @a - @b)
+}
+
+pub spec fn ThreeSignalHit.is_real(self, transmitters: [Carrier]) -> Bool {
+  is_among(transmitters, @a)
+    and is_among(transmitters, @b)
+    and is_among(transmitters, @c)
+    and @a < @b
+    and @c != @a
+    and @c != @b
+    and @on != @a
+    and @on != @b
+    and @on != @c
+    and is_guarded(transmitters, @on, @a + @b - @c)
+}
+
+pub spec fn TwoSignalHit.involves(self, khz: Int) -> Bool { khz == @a or khz == @b or khz == @on }
+
+pub spec fn ThreeSignalHit.involves(self, khz: Int) -> Bool {
+  khz == @a or khz == @b or khz == @c or khz == @on
+}
+
+// Whether these are all of a pair's hits and no others, with each just once.
+pub spec fn Hits.are_exact(self, carriers: [Carrier], first: Carrier, second: Carrier) -> Bool {
+  transmitters = carriers + [second] + [first]
+  (f1, f2) = (first.frequency, second.frequency)
+  has_twos = every hit: TwoSignalHit {
+    @two_signal.has(hit) == (hit.is_real(transmitters) and (hit.involves(f1) or hit.involves(f2)))
+  }
+
+  has_threes = every hit: ThreeSignalHit {
+    @three_signal.has(hit) == (hit.is_real(transmitters) and (hit.involves(f1) or hit.involves(f2)))
+  }
+
+  has_twos
+    and has_threes
+    and @two_signal.all_distinct(hit => hit)
+    and @three_signal.all_distinct(hit => hit)
+}
+
 // The two-signal hits that a new transmitter has with just x and y.
 fn two_signal_among(new: Carrier, x: Carrier, y: Carrier) -> List<TwoSignalHit> {
+  proved require new.frequency != x.frequency and new.frequency != y.frequency
+  claim result.size == twos_among(new, x, y)
+  claim result.all_distinct(hit => hit)
+  claim every hit: TwoSignalHit { result.has(hit) == hit.is_from(new, x, y) }
+
   var hits = List<TwoSignalHit>()
   if x.frequency == y.frequency { return hits }
 
@@ -29,6 +92,13 @@ fn two_signal_among(new: Carrier, x: Carrier, y: Carrier) -> List<TwoSignalHit> 
 
 // The three-signal hits that a new transmitter has with just x, y and z.
 fn three_signal_among(new: Carrier, x: Carrier, y: Carrier, z: Carrier) -> List<ThreeSignalHit> {
+  proved require new.frequency != x.frequency
+    and new.frequency != y.frequency
+    and new.frequency != z.frequency
+  claim result.size == threes_among(new, x, y, z)
+  claim result.all_distinct(hit => hit)
+  claim every hit: ThreeSignalHit { result.has(hit) == hit.is_from(new, x, y, z) }
+
   var hits = List<ThreeSignalHit>()
   (f, a, b, c) = (new.frequency, x.frequency, y.frequency, z.frequency)
   if a == b or a == c or b == c { return hits }
@@ -47,16 +117,80 @@ fn three_signal_among(new: Carrier, x: Carrier, y: Carrier, z: Carrier) -> List<
 }
 
 fn two_signal_with(new: Carrier, others: [Carrier]) -> List<TwoSignalHit> {
-  others.flat_map(x => others.flat_map(y => two_signal_among(new, x, y)))
+  proved require are_apart(others + [new])
+  claim result.size == twos_with(new, others)
+  claim result.all_distinct(hit => hit)
+  claim every hit: TwoSignalHit {
+    result.has(hit) == (hit.is_real(others + [new]) and hit.involves(new.frequency))
+  } by {
+    two_signal_source(hit, new, others)
+  }
+
+  var hits = List<TwoSignalHit>()
+  for i, x in others {
+    invariant hits.size == others[..i].sum(p => others.sum(q => twos_among(new, p, q)))
+    invariant hits.all_distinct(hit => hit)
+    invariant every hit: TwoSignalHit { hits.has(hit) == hit.is_before(new, others, i, 0) }
+
+    spec before_x = hits.size
+    for j, y in others {
+      invariant hits.size == before_x + others[..j].sum(q => twos_among(new, x, q))
+      invariant hits.all_distinct(hit => hit)
+      invariant every hit: TwoSignalHit { hits.has(hit) == hit.is_before(new, others, i, j) }
+
+      hits.append(two_signal_among(new, x, y))
+    }
+  }
+
+  hits
 }
 
 fn three_signal_with(new: Carrier, others: [Carrier]) -> List<ThreeSignalHit> {
-  others.flat_map(x => others.flat_map(y => others.flat_map(z => three_signal_among(new, x, y, z))))
+  proved require are_apart(others + [new])
+  claim result.size == threes_with(new, others)
+  claim result.all_distinct(hit => hit)
+  claim every hit: ThreeSignalHit {
+    result.has(hit) == (hit.is_real(others + [new]) and hit.involves(new.frequency))
+  } by {
+    three_signal_source(hit, new, others)
+  }
+
+  var hits = List<ThreeSignalHit>()
+  for i, x in others {
+    invariant hits.size
+      == others[..i].sum(p => others.sum(q => others.sum(r => threes_among(new, p, q, r))))
+    invariant hits.all_distinct(hit => hit)
+    invariant every hit: ThreeSignalHit { hits.has(hit) == hit.is_before(new, others, i, 0, 0) }
+
+    spec before_x = hits.size
+    for j, y in others {
+      invariant hits.size
+        == before_x + others[..j].sum(q => others.sum(r => threes_among(new, x, q, r)))
+      invariant hits.all_distinct(hit => hit)
+      invariant every hit: ThreeSignalHit { hits.has(hit) == hit.is_before(new, others, i, j, 0) }
+
+      spec before_y = hits.size
+      for k, z in others {
+        invariant hits.size == before_y + others[..k].sum(r => threes_among(new, x, y, r))
+        invariant hits.all_distinct(hit => hit)
+        invariant every hit: ThreeSignalHit { hits.has(hit) == hit.is_before(new, others, i, j, k) }
+
+        hits.append(three_signal_among(new, x, y, z))
+      }
+    }
+  }
+
+  hits
 }
 
 // No two of these transmitters may share a frequency. The second joins the site, and then the
 // first, so a hit that has them both is only found once.
 pub fn list_hits(existing: [Carrier], first: Carrier, second: Carrier) -> Hits {
+  proved require are_apart(existing + [second] + [first])
+  claim result.are_exact(existing, first, second)
+  claim result.two_signal.size == pair_twos(existing, first, second)
+  claim result.three_signal.size == pair_threes(existing, first, second)
+
   joined = existing + [second]
   var two_signal = two_signal_with(second, existing) + two_signal_with(first, joined)
   var three_signal = three_signal_with(second, existing) + three_signal_with(first, joined)

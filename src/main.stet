@@ -108,8 +108,8 @@ fn run(options: Options) {
   text = "{counts}\n{report.best_table(plane, best)}"
   io.with_stdout(add => {
     add(text)
-    if options.hits and plane.mixes is some(mixes) {
-      for pair in best { add(report.hit_list(pair, mixes.hits_of(pair.f1, pair.f2))) }
+    if options.hits and plane.mixes is not none {
+      for pair in best { add(report.hit_list(pair, plane.hits_of(pair.f1, pair.f2))) }
     }
   }) catch e {
     fail Failure.write_failed("the output is incomplete: {e}")

@@ -4,9 +4,8 @@
 // that the other has once that one is on the site too. So we sweep a transmitter along its band,
 // add the existing carriers to that sweep once, and add each of its partners to a copy.
 import ./bands { Band }
-import ./hits { Hits, list_hits }
 import ./profiles { Profile }
-import ./site { Carrier, Frequency, Guard, Site }
+import ./site { Carrier, Frequency, Guard, Site, are_merged }
 
 pub data HitCount { two_signal: Int = 0, three_signal: Int = 0 }
 
@@ -87,6 +86,8 @@ pub type Mixes {
 }
 
 pub fn Mixes.new(site: Site, guard: Guard, first: Band, second: Band) -> Mixes {
+  claim are_merged(result.existing, site.carriers) and result.guard == guard
+
   existing = site.transmitters()
   is_by_row = first.count() >= second.count()
   (along, across) = if is_by_row { (first, second) } else { (second, first) }
@@ -99,7 +100,7 @@ pub fn Mixes.count_at(self, x: Int, y: Int) -> HitCount {
   if @is_by_row { @lines[y][x] } else { @lines[x][y] }
 }
 
-pub fn Mixes.hits_of(self, f1: Frequency, f2: Frequency) -> Hits {
-  first = Carrier { frequency: f1, guard: @guard }
-  list_hits(@existing, first, Carrier { frequency: f2, guard: @guard })
+// A new transmitter at this frequency.
+pub fn Mixes.transmitter(self, frequency: Frequency) -> Carrier {
+  Carrier { frequency, guard: @guard }
 }

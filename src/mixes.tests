@@ -1,3 +1,4 @@
+import ./hits { list_hits }
 import ./model { model_hits }
 import ./samples { TinyBand, TinyGuard, TinySite }
 import ./site { max_khz }
@@ -17,7 +18,7 @@ fn check_counts(carriers: [(Int, Int)], guard: Guard, first: Band, second: Band)
       expect mixes.count_at(x, y) == HitCount { two_signal: twos.size, three_signal: threes.size }
       expect swapped.count_at(y, x) == mixes.count_at(x, y)
 
-      hits = mixes.hits_of(f1, f2)
+      hits = list_hits(mixes.existing, mixes.transmitter(f1), mixes.transmitter(f2))
       expect hits.two_signal.size == twos.size and hits.three_signal.size == threes.size
     }
   }

@@ -1,8 +1,9 @@
 // The verdicts for all the candidate pairs.
 import ./bands { Band }
+import ./hits { Hits, list_hits }
 import ./mixes { HitCount, Mixes }
-import ./site { Frequency, Guard, Site }
-import ./verdicts { Verdict, is_right, judge }
+import ./site { Frequency, Guard, Site, are_merged }
+import ./verdicts { Verdict, interferes, is_right, judge }
 
 // The first frequency goes across, and the second goes down.
 pub type Plane {
@@ -19,9 +20,11 @@ pub type Plane {
       is_right(@rows[y][x], @site.carriers, @first.at(x), @second.at(y))
     }
   }
+  claim if @mixes is some(mixes) { are_merged(mixes.existing, @site.carriers) }
 
 pub fn Plane.new(site: Site, first: Band, second: Band, mix_guard: Guard? = none) -> Plane {
   claim result.site == site and result.first == first and result.second == second
+  claim result.mixes.map(mixes => mixes.guard) == mix_guard
 
   rows = List.filled_by(second.count(), y => {
     List.filled_by(first.count(), x => judge(site, first.at(x), second.at(y)))
@@ -35,6 +38,25 @@ pub fn Plane.new(site: Site, first: Band, second: Band, mix_guard: Guard? = none
 pub fn Plane.hit_count(self, f1: Frequency, f2: Frequency) -> HitCount {
   mixes = @mixes else return HitCount {}
   mixes.count_at(@first.index_of(f1), @second.index_of(f2))
+}
+
+// Mixes are only studied for a clean pair of two different candidates.
+pub spec fn Plane.studies(self, f1: Frequency, f2: Frequency) -> Bool {
+  @mixes is not none
+    and @first.has(f1)
+    and @second.has(f2)
+    and f1 != f2
+    and not interferes(@site.carriers, f1, f2)
+}
+
+pub fn Plane.hits_of(self, f1: Frequency, f2: Frequency) -> Hits {
+  proved require @studies(f1, f2)
+  claim if @mixes is some(mixes) {
+    result.are_exact(@site.carriers, mixes.transmitter(f1), mixes.transmitter(f2))
+  }
+
+  mixes = @mixes else panic("there are no mixes")
+  list_hits(mixes.existing, mixes.transmitter(f1), mixes.transmitter(f2))
 }
 
 // The hits at a place in the plane, if its pair is studied.

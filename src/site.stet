@@ -68,9 +68,13 @@ pub fn Site.clearance(self, product: Product) -> Int {
   min(above_previous, @carriers[next].low() - product)
 }
 
+pub spec fn are_apart(transmitters: [Carrier]) -> Bool {
+  transmitters.all_distinct(each => each.frequency)
+}
+
 // Carriers with the same frequency are one transmitter, with the widest of their guards.
 pub spec fn are_merged(transmitters: [Carrier], carriers: [Carrier]) -> Bool {
-  transmitters.all_distinct(each => each.frequency)
+  are_apart(transmitters)
     and (every each in transmitters { carriers.has(each) })
     and every carrier in carriers {
       any each in transmitters {
