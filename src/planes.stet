@@ -1,8 +1,9 @@
 // The verdicts for all the candidate pairs.
 import ./bands { Band }
+import ./hit_sums { either_may_join_first }
 import ./hits { Hits, list_hits }
 import ./mixes { HitCount, Mixes }
-import ./site { Frequency, Guard, Site, are_merged }
+import ./site { Frequency, Guard, Site, are_apart, are_merged }
 import ./verdicts { Verdict, interferes, is_right, judge }
 
 // The first frequency goes across, and the second goes down.
@@ -20,7 +21,9 @@ pub type Plane {
       is_right(@rows[y][x], @site.carriers, @first.at(x), @second.at(y))
     }
   }
-  claim if @mixes is some(mixes) { are_merged(mixes.existing, @site.carriers) }
+  claim if @mixes is some(mixes) {
+    are_merged(mixes.existing, @site.carriers) and mixes.first == @first and mixes.second == @second
+  }
 
 pub fn Plane.new(site: Site, first: Band, second: Band, mix_guard: Guard? = none) -> Plane {
   claim result.site == site and result.first == first and result.second == second
@@ -55,8 +58,27 @@ pub fn Plane.hits_of(self, f1: Frequency, f2: Frequency) -> Hits {
     result.are_exact(@site.carriers, mixes.transmitter(f1), mixes.transmitter(f2))
   }
 
+  claim result.two_signal.size == @hit_count(f1, f2).two_signal
+  claim result.three_signal.size == @hit_count(f1, f2).three_signal
+
   mixes = @mixes else panic("there are no mixes")
   list_hits(mixes.existing, mixes.transmitter(f1), mixes.transmitter(f2))
+}
+
+// The two planes may be the same one, or have any other bands.
+pub proof fn swapping_keeps_the_hits(plane: Plane, other: Plane, a: Frequency, b: Frequency) {
+  require plane.studies(a, b), other.studies(b, a)
+  require plane.mixes is some(ours)
+    and other.mixes is some(theirs)
+    and ours.existing == theirs.existing
+    and ours.guard == theirs.guard
+  claim plane.hit_count(a, b) == other.hit_count(b, a)
+
+  if plane.mixes is some(mixes) {
+    prove are_apart(mixes.existing + [mixes.transmitter(a)] + [mixes.transmitter(b)])
+    prove are_apart(mixes.existing + [mixes.transmitter(b)] + [mixes.transmitter(a)])
+    either_may_join_first(mixes.existing, mixes.transmitter(a), mixes.transmitter(b))
+  }
 }
 
 // The hits at a place in the plane, if its pair is studied.

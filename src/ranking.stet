@@ -1,5 +1,5 @@
 // Chooses the best clean pairs, which are those with the fewest hits and then the widest margins.
-import ./planes { Plane }
+import ./planes { Plane, swapping_keeps_the_hits }
 import ./site { Frequency }
 import ./verdicts { Margin, interferes, is_right, one_verdict_is_right }
 
@@ -138,6 +138,23 @@ pub fn best_pairs(plane: Plane, count: Int) -> List<Pair> {
       hits = plane.hit_count(pair.f1, pair.f2)
       (hits.two_signal, hits.three_signal, -pair.margin, pair.f1, pair.f2)
     })
+  }
+
+  prove every j in 0..pairs.size {
+    every i in 0..j { ranks_above(plane, pairs[i], pairs[j]) }
+  }
+
+  prove every pair: Pair {
+    if is_sound(plane, pair) { includes(pairs, pair) }
+  }
+
+  // A pair that's listed as its mirror image has the same hits, so it would come later.
+  prove every pair: Pair {
+    if is_sound(plane, pair) and is_sound(plane, mirror(pair)) and plane.mixes is not none {
+      plane.hit_count(pair.f1, pair.f2) == plane.hit_count(pair.f2, pair.f1)
+    }
+  } by {
+    swapping_keeps_the_hits(plane, plane, pair.f1, pair.f2)
   }
 
   pairs.truncate(count)
