@@ -39,6 +39,8 @@ pub fn Plane.new(site: Site, first: Band, second: Band, mix_guard: Guard? = none
 
 // The numbers of hits of a clean pair of two different candidates. Without mixes, they're 0.
 pub fn Plane.hit_count(self, f1: Frequency, f2: Frequency) -> HitCount {
+  claim if @mixes is none { result == HitCount {} }
+
   mixes = @mixes else return HitCount {}
   mixes.count_at(@first.index_of(f1), @second.index_of(f2))
 }
@@ -83,6 +85,13 @@ pub proof fn swapping_keeps_the_hits(plane: Plane, other: Plane, a: Frequency, b
 
 // The hits at a place in the plane, if its pair is studied.
 pub fn Plane.hits_at(self, x: Int, y: Int) -> HitCount? {
+  require 0 <= x < @first.count(), 0 <= y < @second.count()
+  spec f1 = @first.at(x)
+  spec f2 = @second.at(y)
+  claim (result is not none) == @studies(f1, f2)
+  claim if result is some(hits) { hits == @hit_count(f1, f2) }
+  claim never panics
+
   mixes = try @mixes
   if @rows[y][x] is :dirty(_) or @first.at(x) == @second.at(y) { return none }
   mixes.count_at(x, y)
@@ -169,10 +178,44 @@ pub fn Plane.tally(self) -> Tally {
 // How many studied pairs have a two-signal hit, and how many have no hit of either kind.
 pub data HitTally { two_signal_hit: Int = 0, no_hit: Int = 0 }
 
+pub spec fn Plane.has_two_signal_hit(self, x: Int, y: Int) -> Bool {
+  0 <= x < @first.count()
+    and 0 <= y < @second.count()
+    and @hits_at(x, y) is some(hits)
+    and hits.two_signal > 0
+}
+
+spec fn Plane.has_no_hit(self, x: Int, y: Int) -> Bool {
+  0 <= x < @first.count()
+    and 0 <= y < @second.count()
+    and @hits_at(x, y) is some(hits)
+    and hits.two_signal == 0
+    and hits.three_signal == 0
+}
+
+// Those numbers, for the rows above this one.
+pub spec fn Plane.two_signal_hit_count(self, end: Int) -> Int {
+  range_list(0, end).sum(y => range_list(0, @first.count()).count(x => @has_two_signal_hit(x, y)))
+}
+
+pub spec fn Plane.no_hit_count(self, end: Int) -> Int {
+  range_list(0, end).sum(y => range_list(0, @first.count()).count(x => @has_no_hit(x, y)))
+}
+
 pub fn Plane.hit_tally(self) -> HitTally {
+  claim result.two_signal_hit == @two_signal_hit_count(@rows.size)
+  claim result.no_hit == @no_hit_count(@rows.size)
+
   var tally = HitTally {}
   for y, row in @rows {
+    invariant tally.two_signal_hit == @two_signal_hit_count(y) and tally.no_hit == @no_hit_count(y)
+
     for x in 0..row.size {
+      invariant tally.two_signal_hit
+        == @two_signal_hit_count(y) + range_list(0, x).count(left => @has_two_signal_hit(left, y))
+      invariant tally.no_hit
+        == @no_hit_count(y) + range_list(0, x).count(left => @has_no_hit(left, y))
+
       hits = @hits_at(x, y) else continue
       if hits.two_signal > 0 { tally.two_signal_hit += 1 }
       if hits == HitCount {} { tally.no_hit += 1 }

@@ -31,6 +31,14 @@ pub fn summary(plane: Plane, tally: Tally) -> Text {
 
 // The lines that follow those counts, if there are mixes.
 pub fn hit_summary(plane: Plane) -> Text {
+  claim if plane.mixes is none {
+    result == ""
+  } else {
+    result
+      == "Clean with a two-signal hit: {plane.two_signal_hit_count(plane.rows.size)}\n"
+        + "Clean with no hit: {plane.no_hit_count(plane.rows.size)}\n"
+  }
+
   if plane.mixes is none { return "" }
 
   tally = plane.hit_tally()
