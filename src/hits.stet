@@ -71,6 +71,14 @@ pub spec fn Hits.are_exact(self, carriers: [Carrier], first: Carrier, second: Ca
     and @three_signal.all_distinct(hit => hit)
 }
 
+// Each kind rises by the frequency that's hit, and then by a, b and c.
+pub spec fn Hits.are_in_order(self) -> Bool {
+  twos = @two_signal.map(hit => (hit.on, hit.a, hit.b))
+  threes = @three_signal.map(hit => (hit.on, hit.a, hit.b, hit.c))
+  (every i in 1..twos.size { twos[i - 1] < twos[i] })
+    and every i in 1..threes.size { threes[i - 1] < threes[i] }
+}
+
 // The two-signal hits that a new transmitter has with just x and y.
 fn two_signal_among(new: Carrier, x: Carrier, y: Carrier) -> List<TwoSignalHit> {
   proved require new.frequency != x.frequency and new.frequency != y.frequency
@@ -187,7 +195,7 @@ fn three_signal_with(new: Carrier, others: [Carrier]) -> List<ThreeSignalHit> {
 // first, so a hit that has them both is only found once.
 pub fn list_hits(existing: [Carrier], first: Carrier, second: Carrier) -> Hits {
   proved require are_apart(existing + [second] + [first])
-  claim result.are_exact(existing, first, second)
+  claim result.are_exact(existing, first, second) and result.are_in_order()
   claim result.two_signal.size == pair_twos(existing, first, second)
   claim result.three_signal.size == pair_threes(existing, first, second)
 

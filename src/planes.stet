@@ -39,7 +39,9 @@ pub fn Plane.new(site: Site, first: Band, second: Band, mix_guard: Guard? = none
 
 // The numbers of hits of a clean pair of two different candidates. Without mixes, they're 0.
 pub fn Plane.hit_count(self, f1: Frequency, f2: Frequency) -> HitCount {
+  require @first.has(f1), @second.has(f2)
   claim if @mixes is none { result == HitCount {} }
+  claim never panics
 
   mixes = @mixes else return HitCount {}
   mixes.count_at(@first.index_of(f1), @second.index_of(f2))
@@ -60,6 +62,7 @@ pub fn Plane.hits_of(self, f1: Frequency, f2: Frequency) -> Hits {
     result.are_exact(@site.carriers, mixes.transmitter(f1), mixes.transmitter(f2))
   }
 
+  claim result.are_in_order()
   claim result.two_signal.size == @hit_count(f1, f2).two_signal
   claim result.three_signal.size == @hit_count(f1, f2).three_signal
 
