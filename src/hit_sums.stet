@@ -53,6 +53,7 @@ pub proof fn adding_a_transmitter(new: Carrier, added: Carrier, others: [Carrier
   claim threes_with(new, others + [added])
     == threes_with(new, others) + threes_added(new, added, others)
 
+  // We split the sums for each of the others as x, and then for `added` as x.
   spec joined = others + [added]
   prove every x in others {
     joined.sum(y => joined.sum(z => threes_among(new, x, y, z)))

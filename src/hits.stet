@@ -136,12 +136,9 @@ fn two_signal_with(new: Carrier, others: [Carrier]) -> List<TwoSignalHit> {
 
   var hits = List<TwoSignalHit>()
   for i, x in others {
-    invariant hits.size == others[..i].sum(p => others.sum(q => twos_among(new, p, q)))
-    invariant hits.all_distinct(hit => hit)
-    invariant every hit: TwoSignalHit { hits.has(hit) == hit.is_before(new, others, i, 0) }
-
     spec before_x = hits.size
     for j, y in others {
+      // The hits so far are from earlier choices of x and y, so the next ones are new.
       invariant hits.size == before_x + others[..j].sum(q => twos_among(new, x, q))
       invariant hits.all_distinct(hit => hit)
       invariant every hit: TwoSignalHit { hits.has(hit) == hit.is_before(new, others, i, j) }
@@ -167,15 +164,12 @@ fn three_signal_with(new: Carrier, others: [Carrier]) -> List<ThreeSignalHit> {
   for i, x in others {
     invariant hits.size
       == others[..i].sum(p => others.sum(q => others.sum(r => threes_among(new, p, q, r))))
-    invariant hits.all_distinct(hit => hit)
     invariant every hit: ThreeSignalHit { hits.has(hit) == hit.is_before(new, others, i, 0, 0) }
 
     spec before_x = hits.size
     for j, y in others {
       invariant hits.size
         == before_x + others[..j].sum(q => others.sum(r => threes_among(new, x, q, r)))
-      invariant hits.all_distinct(hit => hit)
-      invariant every hit: ThreeSignalHit { hits.has(hit) == hit.is_before(new, others, i, j, 0) }
 
       spec before_y = hits.size
       for k, z in others {

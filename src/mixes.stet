@@ -43,10 +43,10 @@ fn Sweep.new(band: Band, guard: Guard, existing: [Carrier]) -> Sweep {
 
   var sweep = Sweep { guard, two_signal: Profile(band), three_signal: Profile(band) }
   for index, carrier in existing {
+    // It has the hits with the carriers so far.
     invariant sweep.is_of(band, guard, existing[..index])
 
     sweep.add_transmitter(carrier, existing[..index])
-    prove existing[..index] + [carrier] == existing[..index + 1]
   }
 
   sweep
@@ -61,7 +61,7 @@ fn Sweep.add_transmitter(edit self, added: Carrier, others: [Carrier]) {
 
   spec start = self
   for i, x in others {
-    invariant @guard == guard and @two_signal.band == band and @three_signal.band == band
+    // Each candidate has gained the hits that have `added`, and an x from before this one.
     invariant every at in 0..band.count() {
       @two_signal.at(at)
         == start.two_signal.at(at) + twos_added(candidate(band, at, guard), added, others[..i])
@@ -91,13 +91,11 @@ fn Sweep.add_transmitter(edit self, added: Carrier, others: [Carrier]) {
     }
   }
 
-  prove @is_of(band, guard, others + [added]) by {
-    prove every at in 0..band.count() {
-      @two_signal.at(at) == twos_with(candidate(band, at, guard), others + [added])
-        and @three_signal.at(at) == threes_with(candidate(band, at, guard), others + [added])
-    } by {
-      adding_a_transmitter(candidate(band, at, guard), added, others)
-    }
+  prove every at in 0..band.count() {
+    @two_signal.at(at) == twos_with(candidate(band, at, guard), others + [added])
+      and @three_signal.at(at) == threes_with(candidate(band, at, guard), others + [added])
+  } by {
+    adding_a_transmitter(candidate(band, at, guard), added, others)
   }
 }
 

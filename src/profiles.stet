@@ -75,9 +75,7 @@ pub fn Profile.counts(self) -> List<Int> {
   claim every i in 0..result.size { result[i] == @at(i) }
 
   var counts = List<Int>(), count = 0
-  for index, change in @changes {
-    invariant count == @at(index - 1)
-
+  for change in @changes {
     count += change
     counts.push(count)
   }

@@ -140,6 +140,7 @@ pub fn best_pairs(plane: Plane, count: Int) -> List<Pair> {
     })
   }
 
+  // Either sort gives the claims' order, and loses no pair.
   prove every j in 0..pairs.size {
     every i in 0..j { ranks_above(plane, pairs[i], pairs[j]) }
   }

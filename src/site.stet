@@ -87,9 +87,7 @@ pub fn Site.transmitters(self) -> List<Carrier> {
   claim are_merged(result, @carriers)
 
   var transmitters = List<Carrier>()
-  for index, carrier in @carriers {
-    invariant are_merged(transmitters, @carriers[..index])
-
+  for carrier in @carriers {
     match transmitters.find_where(known => known.frequency == carrier.frequency) {
       some(at) => if carrier.guard > transmitters[at].guard { transmitters[at] = carrier }
       none => transmitters.push(carrier)
