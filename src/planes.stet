@@ -3,7 +3,7 @@ import ./bands { Band }
 import ./hit_sums { either_may_join_first }
 import ./hits { Hits, list_hits }
 import ./mixes { HitCount, Mixes }
-import ./site { Frequency, Guard, Site, are_apart, are_merged }
+import ./site { Carrier, Frequency, Guard, Site, are_apart, are_merged }
 import ./verdicts { Verdict, interferes, is_right, judge }
 
 // The first frequency goes across, and the second goes down.
@@ -59,7 +59,11 @@ pub spec fn Plane.studies(self, f1: Frequency, f2: Frequency) -> Bool {
 pub fn Plane.hits_of(self, f1: Frequency, f2: Frequency) -> Hits {
   proved require @studies(f1, f2)
   claim if @mixes is some(mixes) {
-    result.are_exact(@site.carriers, mixes.transmitter(f1), mixes.transmitter(f2))
+    result.are_exact(
+      @site.carriers,
+      Carrier { frequency: f1, guard: mixes.guard },
+      Carrier { frequency: f2, guard: mixes.guard },
+    )
   }
 
   claim result.are_in_order()
