@@ -35,7 +35,7 @@ None.
 - Two equal frequencies may be clean, but are never listed. `--mixes` doesn't study them, so they're
   in neither of its two counts, and are never grey.
 - With `--mixes`, the chart's legend gives the grey with its count, GUARD, and the best pair's two
-  numbers of hits.
+  numbers of hits. Its count of clean pairs includes the grey ones.
 - `--hits` without `--mixes` is bad input, and the message names `--mixes`.
 - A plane's size is its first candidates times its second candidates. One that's beyond the limit is
   refused before any pair is judged, with exit code 2, nothing on standard output, and one line on

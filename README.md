@@ -9,7 +9,9 @@ pairs go from dark blue to white as the margin grows. Dirty ones show the lowest
 from yellow for the first through orange and red to plum for the fifth.
 
 Clean means no more than that. It doesn't cover mixes of a new transmitter with an existing carrier,
-or what the two new ones do to each other through their spacing or their harmonics.
+or what the two new ones do to each other through their spacing or their harmonics. `--mixes` ranks
+the clean pairs by their third-order mixes with the existing carriers. **Mixes of other orders with
+existing carriers still aren't covered.**
 
 ## Running it
 
@@ -38,7 +40,8 @@ That prints:
   pairs, with a ring for the first and dots for the rest, and a mark can cover the cells next to it.
   A `.ppm` is just one pixel for each pair, with no marks, and suits planes of more than a million
   or so.
-- `--best` is how many pairs to list, which is 10 by default. The widest margins come first.
+- `--best` is how many pairs to list, which is 10 by default. The widest margins come first,
+  unless you give `--mixes`.
 - `--max-pairs` is the most pairs that the plane may have, which is 25000000 by default. A larger
   plane is refused at once, and nothing is saved.
 
@@ -49,6 +52,49 @@ At the limit, a plane of 5000 by 5000 takes about 13 seconds and 1.4 GB, and its
 SVG can be over 300 MB. Against 10,000 carriers it takes about 30 seconds, and a plane of 1 by
 25000000 needs up to 2.6 GB. If you raise the limit beyond your memory, the run saves nothing and
 exits with 102, unless the system kills it first.
+
+## Mixes with the existing carriers
+
+`--mixes GUARD` counts the **hits** of each clean pair of two different frequencies. GUARD is the
+guard on each side of both new frequencies, in whole kHz from 0 to 10^18.
+
+- The transmitters are f1, f2 and the existing carriers. Lines with the same frequency are one
+  transmitter, with the widest of their guards.
+- A two-signal mix is 2A − B, and a three-signal mix is A + B − C, where A, B and C are different
+  transmitters. A + B − C and B + A − C are one mix. A mix is taken without its sign.
+- A hit is a mix within the guard of a transmitter that isn't in that mix, edges included. It only
+  counts if f1 or f2 is in the mix, or is the one that's hit.
+- One mix within two guards is two hits, and so are two mixes at one frequency.
+
+With `--mixes 12`, the example above goes on like this after its six counts:
+
+    Clean with a two-signal hit: 27331
+    Clean with no hit: 10
+
+    Best  f1 kHz  f2 kHz  Margin kHz  Two-signal  Three-signal
+       1  151725  160500         375           0             0
+       2  151725  161450         375           0             0
+       3  151725  161475         375           0             0
+
+Like the six, those two count places in the plane, so a pair may count both ways round. The fewest
+two-signal hits come first, since those need only two transmitters on the air. Then come the fewest
+three-signal hits, and then the widest margin. In the picture, a pair with a two-signal hit is grey,
+and every other keeps its colour, even if it has three-signal hits.
+
+`--hits` needs `--mixes`, and says after the table what each listed pair's hits are, or `none`:
+
+    Hits of 153200 and 160150:
+    2*153200 - 153890 gives 152510, on 152480
+    153890 + 158730 - 160150 gives 152470, on 152480
+
+Two-signal hits come first. Each kind rises by the frequency that's hit, and then by A, B and C.
+
+**The cost grows with the cube of the number of carriers,** however small the plane is, and
+`--max-pairs` doesn't limit that. A million pairs take about a second and 140 to 170 MB against 100
+carriers, 3 seconds against 300, and 35 seconds against 1000. At that rate, 10,000 would take hours.
+At the limit, 5000 by 5000 against 100 carriers takes about 22 seconds and 3.4 GB, and 1 by 25000000
+needs 4.2 GB. For each listed pair, `--hits` adds about 15 ms against 100 carriers, and 14 seconds
+against 1000, where it can print 20 MB.
 
 ## What's proved
 
@@ -73,9 +119,18 @@ and nothing is saved.
 **The counts.** The six lines of counts give the plane's clean pairs, and its dirty pairs of each
 order, and those add up to all its pairs.
 
+**The hits,** with `--mixes`.
+- A pair's list of hits has every hit as it's defined above, once each and in order, and nothing
+  else. This is proved of the list, and not of the lines that show it.
+- Its two numbers of hits are the numbers in that list, and are the same for (a, b) as for (b, a).
+- The two new lines of counts give the clean pairs of two different frequencies that have a
+  two-signal hit, and those that have no hit.
+- All that's said above of verdicts and margins holds with `--mixes` too, so it changes neither.
+
 **The best pairs.** This is proved of the chosen list, and not of the table that shows it.
 - Each is clean, comes from the two bands, and has two different frequencies and its exact margin.
-- The widest margin comes first. Ties go to the lower f1, and then to the lower f2.
+- The widest margin comes first. Ties go to the lower f1, and then to the lower f2. With `--mixes`,
+  the fewest two-signal hits and then the fewest three-signal hits come before those.
 - No pair is listed twice, either way round. The higher frequency only comes first if the bands
   don't have that pair the other way round.
 - Any other clean pair of two different candidates is only left out if the list is full of pairs
@@ -83,9 +138,11 @@ order, and those add up to all its pairs.
 
 **The picture.**
 - A PPM has the right header and size. Each pixel has the colour of its own pair's verdict, with the
-  first frequency across and the second down.
+  first frequency across and the second down. But with `--mixes`, a pixel is grey exactly when its
+  pair is clean, has two different frequencies and has a two-signal hit.
 - In a PPM, a dirty pair never has a clean pair's colour, each order has its own, and a wider margin
-  is never darker. This rests on tables of colours, which are checked whenever the program is built.
+  never has a darker shade. This rests on tables of colours, which are checked whenever the program
+  is built.
 - Either kind of picture is only saved once the system has said that its file isn't the list of
   carriers, and nothing else is saved.
 
@@ -93,11 +150,14 @@ order, and those add up to all its pairs.
 
 - Reading the options and the file, passing them on to the proved parts, and saving and printing
   what those make. Whole runs are compared with a slow model of the spec, on generated sites.
-- The table of best pairs, the exit codes and the messages, including a bad line's number.
+- The table of best pairs, the lines of `--hits`, the exit codes and the messages, including a bad
+  line's number.
+- That a million pairs against 100 carriers take under half a minute with `--mixes`.
 - That a run which is allowed prints and saves the same whatever the limit is, that one which is
   refused prints nothing on standard output, and that the limit is 25000000 by default.
 - Which unusual line breaks are refused in a comment.
-- The actual colours, and that the shade does brighten with the margin.
+- The actual colours, that the shade does brighten with the margin, and that the grey is far from
+  every shade and tint.
 - All of the SVG, including that it marks just the first ten listed pairs. Tests read back its
-  cells, axis labels, marks, swatches and scale, and check where each one is on the page, and that
+  cells, axis labels, marks, legend and scale, and check where each one is on the page, and that
   no number runs off its sides. They don't render it.
