@@ -1,7 +1,10 @@
 # Notes
 
 ## Open questions about the spec
-None.
+- Should a name need a letter? The ticket counts the 16 of `channel 16` as a word, so today any words
+  after the guard are a name, even `911`. But then two slips that used to be refused are read as one
+  named carrier: `152480 50 153890 25`, which has lost a line ending, and `152 480 50`, which is
+  152 kHz with a guard of 480. Asking for a letter would catch those two, and refuse `911`.
 
 ## Rules that must always hold
 1. A pair is clean exactly when no product m·f1 + n·f2, with |m| + |n| from 1 to 5, falls within
@@ -26,6 +29,11 @@ None.
     They're the same for (a, b) as for (b, a), and they agree with `--hits` and with the grey.
 12. `--mixes` never changes a pair's verdict or margin. Without it, no mix is worked out, and a run
     prints and saves nothing about them.
+13. Naming a carrier changes no verdict, margin, hit, order or picture. Names are only shown in the
+    lines of `--hits`.
+14. Each name in `--hits` belongs to the frequency that it follows, and none of that frequency's
+    names is missing.
+15. A list that was accepted before there were names prints and saves just what it did then.
 
 ## Other rules
 - A guard is on each side of its carrier, with its edges included. A carrier at 1000 with a guard of
@@ -50,7 +58,13 @@ None.
 - A list has to be UTF-8, even in its comments.
 - A list's last line needn't be ended.
 - A line ends with LF, CR LF or CR. A comment that has any other line break, such as a form feed or
-  U+2028, is refused, since an editor may show what follows it as a carrier.
+  U+2028, is refused, since an editor may show what follows it as a carrier. So is a named line with
+  one before its comment, unless that's a form feed before the frequency or after the name.
+- In and around a name, Unicode's spaces are blanks too, such as the no-break space. But they don't
+  end a frequency or a guard, since they can group a number's digits.
+- Two names are the same only if they have the same characters, so `Fire` and `fire` are both shown.
+- A name's control characters and direction marks are shown as U+FFFD, so that a list can't send
+  commands to the terminal.
 - A pair that's in the plane both ways round is listed once, with its lower frequency first.
 - Among equal margins, the lower f1 is listed first, and then the lower f2.
 - The brightest shade is the widest margin in that picture, so two pictures' shades don't compare.
