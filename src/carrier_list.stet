@@ -1,5 +1,6 @@
-// Reads the list of existing carriers. Each line has a frequency and a guard in kHz, and a # starts
-// a comment.
+// Reads the list of existing carriers. Each line has a frequency and a guard in kHz, and then
+// perhaps a name. A # starts a comment.
+import ./names { Names, tidy_name }
 import ./site { Carrier, Site, parse_frequency, parse_guard }
 
 pub table Problem  | message: Str {
@@ -7,7 +8,10 @@ pub table Problem  | message: Str {
   bad_frequency    | "the frequency has to be a whole number of kHz, from 1 to 10^18"
   bad_guard        | "the guard has to be a whole number of kHz, from 0 to 10^18"
   break_in_comment | "the comment has an unusual kind of line break, which could hide a carrier"
+  break_in_line    | "the line has an unusual kind of line break, which could hide a carrier"
 }
+
+pub data CarrierList { site: Site, names: Names }
 
 pub type ListError = bad_line(number: Int, Problem) | no_carriers
 
@@ -19,7 +23,7 @@ pub fn ListError.message(self) -> Text {
 }
 
 // Unicode's line breaks, besides CR and LF. Only some editors start a new line at one, so we can't
-// tell whether what follows it is still meant as a comment.
+// tell whether what follows it is still meant as a comment or a name.
 const unusual_breaks: List<Text> = ["\u{b}", "\u{c}", "\u{85}", "\u{2028}", "\u{2029}"]
 
 // The claims' view of a list. Every CR and every LF ends a line, so CR LF adds an empty one.
@@ -37,15 +41,21 @@ spec fn is_only_comment(line: [u8]) -> Bool {
 
 spec fn states(line: [u8], carrier: Carrier) -> Bool {
   words = line.cut('#').0.word_list()
-  words.size == 2
+  words.size >= 2
     and parsed_int(words[0]) is some(frequency)
     and frequency == carrier.frequency
     and parsed_int(words[1]) is some(guard)
     and guard == carrier.guard
 }
 
+spec fn is_broken(text: [u8]) -> Bool {
+  any mark in unusual_breaks { text.contains(mark) }
+}
+
 spec fn may_hide_a_line(line: [u8]) -> Bool {
-  line.cut('#').1 is some(comment) and any mark in unusual_breaks { comment.contains(mark) }
+  (content, comment) = line.cut('#')
+  (comment is some(words) and is_broken(words))
+    or (not is_only_comment(line) and content.word_list().size > 2 and is_broken(content.trim()))
 }
 
 spec fn is_understood(line: [u8]) -> Bool {
@@ -53,24 +63,32 @@ spec fn is_understood(line: [u8]) -> Bool {
     and (is_only_comment(line) or any carrier: Carrier { states(line, carrier) })
 }
 
+fn has_unusual_break(text: Str) -> Bool { unusual_breaks.any(mark => text.contains(mark)) }
+
+data Entry { carrier: Carrier, name: Text? }
+
 // Returns none for a line that's blank or only a comment.
-fn parse_line(line: Str) -> Carrier? {
+fn parse_line(line: Str) -> Entry? {
   claim succeeds == is_understood(line)
   claim if succeeds { (result is none) == is_only_comment(line) }
-  claim if succeeds and result is some(carrier) { states(line, carrier) }
+  claim if succeeds and result is some(entry) { states(line, entry.carrier) }
 
   (content, comment) = line.cut('#')
-  if comment is some(words) and unusual_breaks.any(mark => words.contains(mark)) {
-    fail Problem.break_in_comment
-  }
+  if comment is some(words) and has_unusual_break(words) { fail Problem.break_in_comment }
 
   if content.is_blank() { return none }
 
-  [frequency, guard] = content.words().list() else fail Problem.not_two_numbers
-  Carrier {
+  // What an editor shows as the next line's carrier mustn't be taken for a name.
+  words = content.words().list()
+  if words.size > 2 and has_unusual_break(content.trim()) { fail Problem.break_in_line }
+
+  [frequency, guard, ..] = words else fail Problem.not_two_numbers
+  carrier = Carrier {
     frequency: parse_frequency(frequency) else fail Problem.bad_frequency,
     guard: parse_guard(guard) else fail Problem.bad_guard,
   }
+
+  Entry { carrier, name: tidy_name(words[2..].join(" ")) }
 }
 
 const line_ends = ascii_set("\r\n")
@@ -113,18 +131,18 @@ fn split_lines(text: Str) -> List<Str> {
   lines
 }
 
-pub fn parse(text: Str) -> Site {
+pub fn parse(text: Str) -> CarrierList {
   spec lines = written_lines(without_mark(text))
 
   // No carrier is left out, and none is made up.
   claim if succeeds {
     every line in lines {
-      is_only_comment(line) or any carrier in result.carriers { states(line, carrier) }
+      is_only_comment(line) or any carrier in result.site.carriers { states(line, carrier) }
     }
   }
 
   claim if succeeds {
-    every carrier in result.carriers {
+    every carrier in result.site.carriers {
       any line in lines { states(line, carrier) }
     }
   }
@@ -137,7 +155,7 @@ pub fn parse(text: Str) -> Site {
   pieces = split_lines(text.trim_prefix("\u{feff}"))
   prove text.trim_prefix("\u{feff}") == without_mark(text)
 
-  var carriers = List<Carrier>()
+  var carriers = List<Carrier>(), names = Names()
   for index, line in pieces {
     invariant every done in pieces[..index] { is_understood(done) }
     invariant every done in pieces[..index] {
@@ -149,9 +167,11 @@ pub fn parse(text: Str) -> Site {
     }
 
     parsed = parse_line(line) catch problem { fail ListError.bad_line(index + 1, problem) }
-    if parsed is some(carrier) { carriers.push(carrier) }
+    entry = parsed else continue
+    carriers.push(entry.carrier)
+    if entry.name is some(name) { names.add(entry.carrier.frequency, name) }
   }
 
   if carriers.is_empty() { fail ListError.no_carriers }
-  Site(carriers)
+  CarrierList { site: Site(carriers), names }
 }

@@ -4,12 +4,12 @@ const two_carriers: List<Carrier> = [
 ]
 
 test "comments, blank lines and spacing are ignored" {
-  expect parse("# Hilltop\n\n  2000\t0  # pager\n1000 10#fire").carriers == two_carriers
+  expect parse("# Hilltop\n\n  2000\t0  # pager\n1000 10#fire").site.carriers == two_carriers
 }
 
 test "any kind of line ending ends a comment" {
   end = each("\n", "\r\n", "\r")
-  expect parse("\u{feff}1000 10 # fire{end}2000 0{end}").carriers == two_carriers
+  expect parse("\u{feff}1000 10 # fire{end}2000 0{end}").site.carriers == two_carriers
 }
 
 test "a comment can't hide a carrier behind an unusual line break" {
@@ -18,12 +18,54 @@ test "a comment can't hide a carrier behind an unusual line break" {
     2,
     :break_in_comment,
   )
-  expect parse("1000 10{mark}2000 0\n") fails :bad_line(1, :not_two_numbers)
-  expect parse("1000 10\n{mark}\n2000 0\n").carriers == two_carriers
+  expect parse("1000 10{mark}2000 0\n") fails :bad_line(1, :break_in_line)
+  expect parse("1000 10\n{mark}\n2000 0\n").site.carriers == two_carriers
+}
+
+test "a name can't hide a carrier behind an unusual line break" {
+  mark = each("\u{b}", "\u{c}", "\u{85}", "\u{2028}", "\u{2029}")
+  start = each("1000 10 fire", "1000 10 ", "1000 ")
+  expect parse("500 1\n{start}{mark}2000 0\n") fails :bad_line(2, :break_in_line)
+
+  // Only a form feed parts two words, so with the others this line has no name.
+  if mark == "\u{c}" {
+    expect parse("1000{mark}2000 0") fails :bad_line(1, :break_in_line)
+  } else {
+    expect parse("1000{mark}2000 0") fails :bad_line(1, :bad_frequency)
+  }
+}
+
+test "a form feed that can't hide a carrier is still a blank" {
+  line = each("1000\u{c}10", "\u{c}1000 10 \u{c}", "\u{c}1000 10 fire\u{c}# since March")
+  expect parse("{line}\n2000 0").site.carriers == two_carriers
+}
+
+test "a name runs from the guard to the comment or the line's end" {
+  list = parse("1000\t10\t Météo   nord  # until June\r\n2000 0 fire & rescue#main\n3000 5 5")
+  expect list.names.at(1000) == ["Météo nord"]
+  expect list.names.at(2000) == ["fire & rescue"]
+  expect list.names.at(3000) == ["5"]
+}
+
+test "neither a comment nor a blank is a name" {
+  list = parse("1000 10{each("", " \t", " # fire", "#fire", " \u{a0} # fire")}\n2000 0")
+  expect list.site.carriers == two_carriers and list.names.at(1000).is_empty()
+}
+
+test "a named line still begins with its frequency and its guard" {
+  expect parse("153890 fire{each("", " 25")}") fails :bad_line(1, :bad_guard)
+  expect parse("fire 153890 25") fails :bad_line(1, :bad_frequency)
+  expect parse("153890 25fire") fails :bad_line(1, :bad_guard)
+}
+
+test "a number with grouped digits isn't split to make a name" {
+  space = each("\u{a0}", "\u{202f}")
+  expect parse("152{space}480 50") fails :bad_line(1, :bad_frequency)
+  expect parse("152480 1{space}000") fails :bad_line(1, :bad_guard)
 }
 
 test "a bad line is refused by its number" {
-  expect parse("1000 10\r\n\r\n{each("2000", "2000 5 5", "2000,5")}") fails :bad_line(
+  expect parse("1000 10\r\n\r\n{each("2000", "fire", "2000,5")}") fails :bad_line(
     3,
     :not_two_numbers,
   )
@@ -44,7 +86,7 @@ test "a list with no carriers is refused" {
 test "every carrier that's written is read" (first: Carrier, rest: List<Carrier>) {
   carriers = [first] + rest
   text = carriers.map(carrier => "{carrier.frequency} {carrier.guard}").join("\n")
-  expect parse(text).carriers == Site(carriers).carriers
+  expect parse(text).site.carriers == Site(carriers).carriers
 }
 
 table Ending | chars: Str {
@@ -66,12 +108,21 @@ table Comment  | chars: Str {
   wordy        | "#Tour Saint-Rémy # 2 → pager"
 }
 
-data Line { carrier: Carrier?, spacing: Spacing, comment: Comment, ending: Ending }
+table Name | words: Str {
+  unnamed  | ""
+  plain    | "fire"
+  longer   | "fire & rescue"
+  accented | "Météo nord"
+  numbered | "channel 16"
+}
+
+data Line { carrier: Carrier?, name: Name, spacing: Spacing, comment: Comment, ending: Ending }
 
 fn Line.content(self) -> Text {
   gap = @spacing.chars
-  numbers = @carrier.map(carrier => "{carrier.frequency}{gap} {carrier.guard}{gap}") else ""
-  "{gap}{numbers}{@comment.chars}"
+  name = @name.words.words().map(word => "{gap} {word}").join("")
+  entry = @carrier.map(carrier => "{carrier.frequency}{gap} {carrier.guard}{name}{gap}") else ""
+  "{gap}{entry}{@comment.chars}"
 }
 
 fn text_of(lines: [Line]) -> Text {
@@ -88,7 +139,27 @@ test "every carrier is read, among comments, blank lines and mixed line endings"
   if carriers.is_empty() {
     expect parse(text) fails :no_carriers
   } else {
-    expect parse(text).carriers == Site(carriers).carriers
+    expect parse(text).site.carriers == Site(carriers).carriers
+  }
+}
+
+test "each frequency has the names on its own lines, in the list's order" (lines: List<Line>) {
+  // Few frequencies, so that they repeat.
+  crowded = lines.map(line => {
+    carrier = line.carrier.map(drawn => Carrier { ..drawn, frequency: 1 + drawn.frequency % 3 })
+    Line { ..line, carrier }
+  })
+
+  names = parse("{text_of(crowded)}4 0").names
+  for frequency in 1..=4 {
+    var expected = List<Text>()
+    for line in crowded {
+      if line.carrier?.frequency == frequency and line.name is not :unnamed {
+        expected.push_unique(line.name.words)
+      }
+    }
+
+    expect names.at(frequency) == expected
   }
 }
 

@@ -3,12 +3,12 @@ import cli
 import io
 import system
 import ./bands { Band }
-import ./carrier_list
+import ./carrier_list { CarrierList }
 import ./planes { Plane, is_within_limit }
 import ./ppm
 import ./ranking
 import ./report
-import ./site { Site, max_khz }
+import ./site { max_khz }
 import ./svg
 
 // Maps the pairs of new frequencies whose products, up to fifth order, miss every existing carrier.
@@ -46,7 +46,7 @@ fn format_of(file_name: Str) -> Format? {
   Format.from_name((try extension).lower_ascii())
 }
 
-fn read_site(file: cli.File) -> Site {
+fn read_list(file: cli.File) -> CarrierList {
   text = io.read_text(file.path()) catch e { fail Failure.bad_input(e.unquoted()) }
   carrier_list.parse(text) catch e { fail Failure.bad_input("{file.text()}: {e.message()}") }
 }
@@ -91,7 +91,8 @@ fn run(options: Options) {
     fail Failure.bad_input("--out would overwrite the list of carriers")
   }
 
-  plane = Plane(read_site(options.carriers), options.first, options.second, options.mixes)
+  list = read_list(options.carriers)
+  plane = Plane(list.site, options.first, options.second, options.mixes)
   best = ranking.best_pairs(plane, options.best)
   tally = plane.tally()
 
