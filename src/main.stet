@@ -13,6 +13,7 @@ import ./svg
 
 // Maps the pairs of new frequencies whose products, up to fifth order, miss every existing carrier.
 // Each line of CARRIERS has a frequency and the guard on each side of it. Everything is in kHz.
+// A name may follow the guard, as in "153890 25 fire & rescue", and --hits shows it.
 data Options {
   carriers: cli.File,
   first: Band,                    // the first transmitter's candidates
@@ -110,7 +111,9 @@ fn run(options: Options) {
   io.with_stdout(add => {
     add(text)
     if options.hits and plane.mixes is not none {
-      for pair in best { add(report.hit_list(pair, plane.hits_of(pair.f1, pair.f2))) }
+      for pair in best {
+        add(report.hit_list(pair, plane.hits_of(pair.f1, pair.f2), list.names))
+      }
     }
   }) catch e {
     fail Failure.write_failed("the output is incomplete: {e}")

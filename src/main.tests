@@ -726,3 +726,163 @@ test "the shades stay as they are, even if the widest margin's pair is grey" wit
     expect "#{codec.hex(image.last_items(6))}" == shade(45, 95).css() + model_grey
   })
 }
+
+const one_pair = "--first 153200:153200:25 --second 160150:160150:25"
+
+// All that's printed for one clean pair with --hits, given its row in the table and its list.
+fn one_pair_result(row: Str, hits: Str) -> CommandResult {
+  stdout = """
+    Clean pairs: 1 of 1
+    Dirty at order 1: 0
+    Dirty at order 2: 0
+    Dirty at order 3: 0
+    Dirty at order 4: 0
+    Dirty at order 5: 0
+    Clean with a two-signal hit: 1
+    Clean with no hit: 0
+
+    Best  f1 kHz  f2 kHz  Margin kHz  Two-signal  Three-signal
+    {row}
+
+    {hits}
+    """
+  CommandResult { stdout }
+}
+
+test "--hits names a carrier, whether it's in the mix or is hit" with scenarios {
+  hits = """
+    Hits of 153200 and 160150:
+    2*153200 - 153890 (fire) gives 152510, on 152480 (paging)
+    153890 (fire) + 158730 (police) - 160150 gives 152470, on 152480 (paging)
+    152480 (paging) + 160150 - 158730 (police) gives 153900, on 153890 (fire)
+    152480 (paging) + 160150 - 153890 (fire) gives 158740, on 158730 (police)
+    153890 (fire) + 158730 (police) - 152480 (paging) gives 160140, on 160150
+
+    """
+  with_tool(() => {
+    write_file("site", "152480 50 paging\n153890 25 fire\n158730 25 police\n")
+    expect run_command("site {one_pair} --mixes 12 --hits -o map.svg")
+      == one_pair_result("   1  153200  160150         665           1             4", hits)
+  })
+}
+
+test "a carrier needn't have a name, and a comment isn't one" with scenarios {
+  hits = """
+    Hits of 153200 and 160150:
+    2*153200 - 153890 (fire) gives 152510, on 152480
+    153890 (fire) + 158730 - 160150 gives 152470, on 152480
+    152480 + 160150 - 158730 gives 153900, on 153890 (fire)
+    152480 + 160150 - 153890 (fire) gives 158740, on 158730
+    153890 (fire) + 158730 - 152480 gives 160140, on 160150
+
+    """
+  with_tool(() => {
+    write_file("site", "152480 50   # paging\n153890 25 fire\n158730 25\n")
+    expect run_command("site {one_pair} --mixes 12 --hits -o map.ppm")
+      == one_pair_result("   1  153200  160150         665           1             4", hits)
+  })
+}
+
+test "a name may have several words, in any alphabet" with scenarios {
+  hits = """
+    Hits of 153200 and 160150:
+    2*153200 - 153890 (fire & rescue) gives 152510, on 152480 (Météo nord)
+    153890 (fire & rescue) + 158730 (channel 16) - 160150 gives 152470, on 152480 (Météo nord)
+    152480 (Météo nord) + 160150 - 158730 (channel 16) gives 153900, on 153890 (fire & rescue)
+    152480 (Météo nord) + 160150 - 153890 (fire & rescue) gives 158740, on 158730 (channel 16)
+    153890 (fire & rescue) + 158730 (channel 16) - 152480 (Météo nord) gives 160140, on 160150
+
+    """
+  with_tool(() => {
+    write_file(
+      "site",
+      "152480\t50\t Météo   nord  # until June\r\n153890 25 fire & rescue#main\r\n158730 25 channel 16",
+    )
+    expect run_command("site {one_pair} --mixes 12 --hits -o map.ppm")
+      == one_pair_result("   1  153200  160150         665           1             4", hits)
+  })
+}
+
+test "a repeated frequency has each of its names once, whichever guard is widest" with scenarios {
+  hits = """
+    Hits of 153200 and 160150:
+    2*153200 - 153890 (fire) gives 152510, on 152480 (paging, hospital)
+
+    """
+  with_tool(() => {
+    write_file(
+      "site",
+      "152480 5 paging\n153890 25 fire\n152480 50\n152480 10 hospital\n153890 12 fire\n152480 5 paging\n",
+    )
+    expect run_command("site {one_pair} --mixes 12 --hits -o map.ppm")
+      == one_pair_result("   1  153200  160150         665           1             0", hits)
+  })
+}
+
+test "the number after 'gives' has no name, even if it's a carrier's" with scenarios {
+  hits = """
+    Hits of 152000 and 158300:
+    2*151000 (harbour) - 152000 gives 150000, on 150000 (taxi)
+    2*151000 (harbour) - 150000 (taxi) gives 152000, on 152000
+    151000 (harbour) + 157300 (rail) - 158300 gives 150000, on 150000 (taxi)
+    150000 (taxi) + 158300 - 157300 (rail) gives 151000, on 151000 (harbour)
+    152000 + 157300 (rail) - 158300 gives 151000, on 151000 (harbour)
+    151000 (harbour) + 158300 - 157300 (rail) gives 152000, on 152000
+    150000 (taxi) + 158300 - 151000 (harbour) gives 157300, on 157300 (rail)
+    151000 (harbour) + 158300 - 152000 gives 157300, on 157300 (rail)
+    151000 (harbour) + 157300 (rail) - 150000 (taxi) gives 158300, on 158300
+    152000 + 157300 (rail) - 151000 (harbour) gives 158300, on 158300
+
+    """
+  with_tool(() => {
+    write_file("site", "150000 10 taxi\n151000 10 harbour\n157300 10 rail\n")
+    expect run_command(
+      "site --first 152000:152000:25 --second 158300:158300:25 --mixes 12 --hits -o map.ppm"
+    ) == one_pair_result("   1  152000  158300         990           2             8", hits)
+  })
+}
+
+test "the counts and the table have no names" with scenarios {
+  stdout = """
+    Clean pairs: 4 of 6
+    Dirty at order 1: 0
+    Dirty at order 2: 0
+    Dirty at order 3: 2
+    Dirty at order 4: 0
+    Dirty at order 5: 0
+
+    Best  f1 kHz  f2 kHz  Margin kHz
+       1  153150  153950          35
+       2  153175  153950          30
+       3  153150  153925          10
+       4  153175  153925           5
+
+    """
+  with_tool(() => {
+    write_file("site", "152480 50 paging\n153890 25 fire\n155340 25 ambulance\n")
+    expect run_command("site --first 153150:153200:25 --second 153925:153950:25 -o map.ppm")
+      == CommandResult { stdout }
+  })
+}
+
+test "a name can't replace the guard, come first or hide a carrier" with scenarios {
+  with_tool(() => {
+    command = "site {one_pair} -o map.ppm"
+    write_file("site", "152480 50 paging\n153890 fire\n")
+    expect run_command(command)
+      == refusal("site: line 2: the guard has to be a whole number of kHz, from 0 to 10^18")
+    write_file("site", "152480 50 paging\n\nfire 153890 25\n")
+    expect run_command(command)
+      == refusal("site: line 3: the frequency has to be a whole number of kHz, from 1 to 10^18")
+    write_file("site", "152480 50 paging\u{2028}153200 25 fire\n")
+    problem = "the line has an unusual kind of line break, which could hide a carrier"
+    expect run_command(command) == refusal("site: line 1: {problem}")
+    expect read_file_bytes("map.ppm") is none
+  })
+}
+
+test "--help describes names" with scenarios {
+  with_tool(() => {
+    expect run_command("--help").stdout.contains("A name may follow the guard")
+  })
+}

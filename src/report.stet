@@ -1,6 +1,7 @@
 // The text that the command prints.
 import unicode
 import ./hits { Hits }
+import ./names { Names }
 import ./planes { Plane, Tally }
 import ./ranking { Pair }
 
@@ -64,14 +65,16 @@ pub fn best_table(plane: Plane, best: [Pair]) -> Text {
 }
 
 // What a listed pair's hits are, after a blank line.
-pub fn hit_list(pair: Pair, hits: Hits) -> Text {
+pub fn hit_list(pair: Pair, hits: Hits, names: Names) -> Text {
   var text = "\nHits of {pair.f1} and {pair.f2}:\n"
   for hit in hits.two_signal {
-    text.add("2*{hit.a} - {hit.b} gives {hit.mix()}, on {hit.on}\n")
+    mix = "2*{names.label(hit.a)} - {names.label(hit.b)}"
+    text.add("{mix} gives {hit.mix()}, on {names.label(hit.on)}\n")
   }
 
   for hit in hits.three_signal {
-    text.add("{hit.a} + {hit.b} - {hit.c} gives {hit.mix()}, on {hit.on}\n")
+    mix = "{names.label(hit.a)} + {names.label(hit.b)} - {names.label(hit.c)}"
+    text.add("{mix} gives {hit.mix()}, on {names.label(hit.on)}\n")
   }
 
   if hits.two_signal.is_empty() and hits.three_signal.is_empty() { text.add("none\n") }
