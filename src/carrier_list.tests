@@ -1,3 +1,5 @@
+import ./samples { Name }
+
 const two_carriers: List<Carrier> = [
   Carrier { frequency: 1000, guard: 10 },
   Carrier { frequency: 2000, guard: 0 },
@@ -106,14 +108,6 @@ table Comment  | chars: Str {
   bare         | "#"
   like_carrier | "# 3000 5"
   wordy        | "#Tour Saint-Rémy # 2 → pager"
-}
-
-table Name | words: Str {
-  unnamed  | ""
-  plain    | "fire"
-  longer   | "fire & rescue"
-  accented | "Météo nord"
-  numbered | "channel 16"
 }
 
 data Line { carrier: Carrier?, name: Name, spacing: Spacing, comment: Comment, ending: Ending }

@@ -2,11 +2,11 @@
 import codec
 import server/scenarios { CommandResult, read_file, read_file_bytes, run_command, write_file }
 import ./model {
-  model_grey, model_hits, model_margin, model_mix_ranking, model_ranking, model_tints,
+  model_grey, model_hits, model_label, model_margin, model_mix_ranking, model_ranking, model_tints,
   model_verdict,
 }
 import ./palette { shade }
-import ./samples { Few, FewCarriers, MixingSite, SmallBand }
+import ./samples { Few, FewCarriers, MixingSite, Name, SmallBand }
 
 const band_options = "--first 1000:1020:10 --second 1020:1030:10"
 const three_carriers = "152480 50\n153890 25\n155340 25\n"
@@ -655,7 +655,12 @@ fn model_hit_counts(
 }
 
 // The table and the lists of hits.
-fn model_mix_listing(carriers: [(Int, Int)], guard: Int, best: [(Int, Int, Int)]) -> (Text, Text) {
+fn model_mix_listing(
+  carriers: [(Int, Int)],
+  guard: Int,
+  best: [(Int, Int, Int)],
+  names: [(Int, Text)] = [],
+) -> (Text, Text) {
   if best.is_empty() {
     return ("No pair of two different frequencies is clean.\n", "")
   }
@@ -669,11 +674,14 @@ fn model_mix_listing(carriers: [(Int, Int)], guard: Int, best: [(Int, Int, Int)]
     lists.add("\nHits of {f1} and {f2}:\n")
     if twos.size + threes.size == 0 { lists.add("none\n") }
     for hit in twos + threes {
-      lists.add(match hit {
-        [on, a, b] => "2*{a} - {b} gives {(2 * a - b).abs()}, on {on}\n"
-        [on, a, b, c] => "{a} + {b} - {c} gives {(a + b - c).abs()}, on {on}\n"
+      shown = hit.map(khz => if khz == f1 or khz == f2 { "{khz}" } else { model_label(names, khz) })
+      mix = match hit {
+        [_, a, b] => "2*{shown[1]} - {shown[2]} gives {(2 * a - b).abs()}"
+        [_, a, b, c] => "{shown[1]} + {shown[2]} - {shown[3]} gives {(a + b - c).abs()}"
         else => panic("not a hit")
-      })
+      }
+
+      lists.add("{mix}, on {shown[0]}\n")
     }
   }
 
@@ -884,5 +892,41 @@ test "a name can't replace the guard, come first or hide a carrier" with scenari
 test "--help describes names" with scenarios {
   with_tool(() => {
     expect run_command("--help").stdout.contains("A name may follow the guard")
+  })
+}
+
+test "names change just the lines of --hits, and those match the model" (
+  site: MixingSite,
+  repeats: List<(Few, Few, Name)>,
+  guard: Few,
+  first: SmallBand,
+  second: SmallBand,
+  format: Format,
+) with scenarios {
+  // The named lines repeat the site's frequencies, with guards of their own.
+  lines = repeats.map(((at, width, name)) => (Int(site[at % site.size].0), Int(width), name))
+    + site.map(((frequency, width)) => (Int(frequency), Int(width), Name.unnamed))
+  carriers = lines.map(line => (line.0, line.1))
+  names = lines.filter(line => line.2 is not :unnamed).map(line => (line.0, "{line.2.words}"))
+  best = model_mix_ranking(carriers, guard, first.list(), second.list())
+  (_, lists) = model_mix_listing(carriers, guard, best.first_items(10), names)
+
+  out = "map.{format.name}"
+  command = "site --first {first.band()} --second {second.band()} -o {out}"
+  with_tool(() => {
+    for options in ["", " --mixes {guard}"] {
+      write_site(carriers)
+      unnamed = run_command(command + options)
+      picture = read_file_bytes(out) else panic("it wasn't saved")
+
+      write_file("site", lines.map(line => "{line.0} {line.1} {line.2.words}\n").join(""))
+      write_file(out, "an older picture")
+      expect run_command(command + options) == unnamed and read_file_bytes(out) == picture
+      if not options.is_empty() {
+        expect run_command("{command}{options} --hits")
+          == CommandResult { stdout: unnamed.stdout + lists }
+        expect read_file_bytes(out) == picture
+      }
+    }
   })
 }

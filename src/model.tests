@@ -102,3 +102,13 @@ pub fn model_mix_ranking(
     (two_signal.size, three_signal.size)
   })
 }
+
+// How --hits shows a frequency, given the named lines as (frequency, name), in the list's order.
+pub fn model_label(names: [(Int, Text)], khz: Int) -> Text {
+  var shown = List<Text>()
+  for (frequency, name) in names {
+    if frequency == khz and not shown.has(name) { shown.push(name) }
+  }
+
+  if shown.is_empty() { "{khz}" } else { "{khz} ({shown.join(", ")})" }
+}

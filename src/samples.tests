@@ -32,3 +32,11 @@ pub fn TinyBand.band(self) -> Band { Band { low: @low, high: @low + @steps * @st
 // Carriers on both sides of the small bands, whose mixes with a clean pair often hit.
 pub type Beside = Int where (60 <= it <= 90) or (150 <= it <= 180)
 pub type MixingSite = List<(Beside, Few)> where 2 <= it.size <= 5
+
+pub table Name | words: Str {
+  unnamed      | ""
+  plain        | "fire"
+  longer       | "fire & rescue"
+  accented     | "Météo nord"
+  numbered     | "channel 16"
+}
