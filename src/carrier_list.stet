@@ -1,7 +1,8 @@
 // Reads the list of existing carriers. Each line has a frequency and a guard in kHz, and then
 // perhaps a name. A # starts a comment.
 import ./names { Names, tidy_name }
-import ./site { Carrier, Site, parse_frequency, parse_guard }
+import ./site { Carrier, Frequency, Site, parse_frequency, parse_guard }
+import ./verdicts { interferes }
 
 pub table Problem  | message: Str {
   not_two_numbers  | "expected a frequency and a guard, such as \"154250 12\""
@@ -11,7 +12,17 @@ pub table Problem  | message: Str {
   break_in_line    | "the line has an unusual kind of line break, which could hide a carrier"
 }
 
-pub data CarrierList { site: Site, names: Names }
+pub type CarrierList { pub readonly site: Site, pub readonly names: Names }
+  claim every frequency: Frequency {
+    @names.at(frequency).is_empty()
+      or any carrier in @site.carriers { carrier.frequency == frequency }
+  }
+
+// A pair on a carrier's frequency would be dirty at the first order.
+pub proof fn clean_pair_has_no_names(list: CarrierList, f1: Frequency, f2: Frequency) {
+  require not interferes(list.site.carriers, f1, f2)
+  claim list.names.at(f1).is_empty() and list.names.at(f2).is_empty()
+}
 
 pub type ListError = bad_line(number: Int, Problem) | no_carriers
 
@@ -48,6 +59,21 @@ spec fn states(line: [u8], carrier: Carrier) -> Bool {
     and guard == carrier.guard
 }
 
+// Whether the words after a line's guard make this name.
+spec fn is_called(line: [u8], name: [u8]) -> Bool {
+  words = line.cut('#').0.word_list()
+  if words.size < 2 { return false }
+
+  written = words[2..].join(" ")
+  is_utf8(written) and written.size <= 1 << 48 and tidy_name(written) is some(tidy) and tidy == name
+}
+
+spec fn gives_name(line: [u8], frequency: Frequency, name: [u8]) -> Bool {
+  not is_only_comment(line)
+    and is_called(line, name)
+    and any carrier: Carrier { states(line, carrier) and carrier.frequency == frequency }
+}
+
 spec fn is_broken(text: [u8]) -> Bool {
   any mark in unusual_breaks { text.contains(mark) }
 }
@@ -72,6 +98,9 @@ fn parse_line(line: Str) -> Entry? {
   claim succeeds == is_understood(line)
   claim if succeeds { (result is none) == is_only_comment(line) }
   claim if succeeds and result is some(entry) { states(line, entry.carrier) }
+  claim if succeeds and result is some(entry) {
+    every name: Text { is_called(line, name) == (entry.name == name) }
+  }
 
   (content, comment) = line.cut('#')
   if comment is some(words) and has_unusual_break(words) { fail Problem.break_in_comment }
@@ -147,6 +176,16 @@ pub fn parse(text: Str) -> CarrierList {
     }
   }
 
+  // A frequency has the names on its own lines, and no others.
+  claim if succeeds {
+    every frequency: Frequency {
+      every name: Text {
+        result.names.at(frequency).has(name)
+          == any line in lines { gives_name(line, frequency, name) }
+      }
+    }
+  }
+
   claim succeeds
     == ((every line in lines { is_understood(line) })
       and any line in lines { not is_only_comment(line) })
@@ -164,6 +203,13 @@ pub fn parse(text: Str) -> CarrierList {
 
     invariant every carrier in carriers {
       any source in lines { states(source, carrier) and not is_only_comment(source) }
+    }
+
+    invariant every frequency: Frequency {
+      every name: Text {
+        names.at(frequency).has(name)
+          == any done in pieces[..index] { gives_name(done, frequency, name) }
+      }
     }
 
     parsed = parse_line(line) catch problem { fail ListError.bad_line(index + 1, problem) }

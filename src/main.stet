@@ -95,6 +95,12 @@ fn run(options: Options) {
   list = read_list(options.carriers)
   plane = Plane(list.site, options.first, options.second, options.mixes)
   best = ranking.best_pairs(plane, options.best)
+  prove every pair in best {
+    list.names.at(pair.f1).is_empty() and list.names.at(pair.f2).is_empty()
+  } by {
+    carrier_list.clean_pair_has_no_names(list, pair.f1, pair.f2)
+  }
+
   tally = plane.tally()
 
   picture = match format {

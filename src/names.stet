@@ -7,7 +7,11 @@ import ./site { Frequency }
 // A Set keeps its names in the order that they were added.
 pub type Names { by_frequency: Map<Frequency, Set<Text>> }
 
-pub fn Names.new() -> Names { Names { by_frequency: Map() } }
+pub fn Names.new() -> Names {
+  claim every frequency: Frequency { result.at(frequency).is_empty() }
+
+  Names { by_frequency: Map() }
+}
 
 // Drops the blanks around a name, and leaves one space between its words. Returns none if it has
 // no words.
@@ -18,10 +22,16 @@ pub fn tidy_name(written: Str) -> Text? {
 }
 
 pub fn Names.add(edit self, frequency: Frequency, name: Str) {
+  spec before = (old self).at(frequency)
+  claim @at(frequency) == if before.has(name) { before } else { before + [name] }
+  claim every other: Frequency { other == frequency or @at(other) == (old self).at(other) }
+
   @by_frequency.get_or_insert(frequency, Set()).add(name)
 }
 
 pub fn Names.at(self, frequency: Frequency) -> List<Text> {
+  claim result.all_distinct(name => name)
+
   names = @by_frequency.get(frequency) else return []
   names.keys()
 }

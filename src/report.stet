@@ -66,6 +66,9 @@ pub fn best_table(plane: Plane, best: [Pair]) -> Text {
 
 // What a listed pair's hits are, after a blank line.
 pub fn hit_list(pair: Pair, hits: Hits, names: Names) -> Text {
+  // This is why `label` shows f1 and f2 without names.
+  proved require names.at(pair.f1).is_empty() and names.at(pair.f2).is_empty()
+
   var text = "\nHits of {pair.f1} and {pair.f2}:\n"
   for hit in hits.two_signal {
     mix = "2*{names.label(hit.a)} - {names.label(hit.b)}"
