@@ -164,6 +164,8 @@ fn three_signal_with(new: Carrier, others: [Carrier]) -> List<ThreeSignalHit> {
   for i, x in others {
     invariant hits.size
       == others[..i].sum(p => others.sum(q => others.sum(r => threes_among(new, p, q, r))))
+
+    // The hits so far are from earlier choices of x.
     invariant every hit: ThreeSignalHit { hits.has(hit) == hit.is_before(new, others, i, 0, 0) }
 
     spec before_x = hits.size

@@ -156,6 +156,8 @@ pub fn Plane.tally(self) -> Tally {
     // The tally is of the rows above.
     invariant tally.total() == y * @first.count()
     invariant tally.clean == @rows[..y].sum(done => clean_in(done))
+
+    // So is each order's count.
     invariant every order in 1..=5 {
       tally.dirty_by_order[order - 1] == @rows[..y].sum(done => dirty_in(done, order))
     }
@@ -163,7 +165,11 @@ pub fn Plane.tally(self) -> Tally {
     for x, verdict in row {
       // It's of those, and of this row as far as x.
       invariant tally.total() == y * @first.count() + x
+
+      // So is the count of clean pairs.
       invariant tally.clean == @rows[..y].sum(done => clean_in(done)) + clean_in(row[..x])
+
+      // So is each order's count.
       invariant every order in 1..=5 {
         tally.dirty_by_order[order - 1]
           == @rows[..y].sum(done => dirty_in(done, order)) + dirty_in(row[..x], order)
