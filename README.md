@@ -35,6 +35,10 @@ That prints:
 - Everything is in whole kHz. Each line of the file has a carrier and the guard on **each side** of
   it, as in `153890 25`. A `#` starts a comment. The last line needn't be ended, so **a list that
   was cut short can't be told from a whole one**. One that stops at `153890 2` has a narrower guard.
+- A **name** may follow the guard, as in `153890 25 fire & rescue  # since March`. It's one or more
+  words in any alphabet, and runs to the comment or the line's end. Blanks around it are dropped,
+  and those between its words become one space. A comment is never a name, but **numbers can be**,
+  so give each carrier its own line, and write no spaces within a number. Only `--hits` shows names.
 - `--first` and `--second` are the candidate bands, as `LOW:HIGH:STEP`.
 - `-o` names the picture. A `.svg` is a chart with axes and a legend. It marks the first ten listed
   pairs, with a ring for the first and dots for the rest, and a mark can cover the cells next to it.
@@ -84,10 +88,15 @@ and every other keeps its colour, even if it has three-signal hits.
 `--hits` needs `--mixes`, and says after the table what each listed pair's hits are, or `none`:
 
     Hits of 153200 and 160150:
-    2*153200 - 153890 gives 152510, on 152480
-    153890 + 158730 - 160150 gives 152470, on 152480
+    2*153200 - 153890 (fire) gives 152510, on 152480 (paging)
+    153890 (fire) + 158730 (police) - 160150 gives 152470, on 152480 (paging)
 
 Two-signal hits come first. Each kind rises by the frequency that's hit, and then by A, B and C.
+
+A named carrier's frequency is followed by its name, whether it's in the mix or is the one that's
+hit. The number after `gives` never has a name, and nor do f1 and f2. Where several lines have one
+frequency, each of their different names is shown once, in the list's order, as in
+`152480 (paging, hospital)`.
 
 **The cost grows with the cube of the number of carriers,** however small the plane is, and
 `--max-pairs` doesn't limit that. A million pairs take about a second and 140 to 170 MB against 100
@@ -102,9 +111,15 @@ These hold for any list and any bands, whenever the run gets that far. That it d
 since a plane can be too large for memory.
 
 **The list of carriers.** Each line that isn't blank or just a comment gives a carrier with that
-line's two numbers, and there are no other carriers. A list is accepted exactly when it has such a
-line, each of those has just a frequency and a guard that are in range, and no comment has an
-unusual line break. The proof starts from the file's text.
+line's first two words as its numbers, whatever its name is, and there are no other carriers. A list
+is accepted exactly when it has such a line, each of those begins with a frequency and a guard that
+are in range, and there's no unusual line break in a comment or within a line that goes on after its
+guard. The proof starts from the file's text.
+
+**The names.** A frequency has the name from each of its own lines, once each, and no others. A name
+is made from just the words between the guard and the comment. A listed pair's f1 and f2 have no
+names. This is proved of the names that are kept, and not of the lines that show them. Their order
+and the tidying of their blanks are only tested.
 
 **The limit.** A run is refused for its size exactly when its first candidates times its second
 candidates are more than `--max-pairs`, however large they are. Such a plane is never worked out,
@@ -152,10 +167,13 @@ order, and those add up to all its pairs.
   what those make. Whole runs are compared with a slow model of the spec, on generated sites.
 - The table of best pairs, the lines of `--hits`, the exit codes and the messages, including a bad
   line's number.
+- The order of a frequency's names, the tidying of their blanks, and how `--hits` shows them.
+- That a run with names prints and saves the same as one without, apart from the lines of `--hits`.
+  The code that judges, ranks and draws the pairs is never given a name.
 - That a million pairs against 100 carriers take under half a minute with `--mixes`.
 - That a run which is allowed prints and saves the same whatever the limit is, that one which is
   refused prints nothing on standard output, and that the limit is 25000000 by default.
-- Which unusual line breaks are refused in a comment.
+- Which unusual line breaks are refused in a comment or a named line.
 - The actual colours, that the shade does brighten with the margin, and that the grey is far from
   every shade and tint.
 - All of the SVG, including that it marks just the first ten listed pairs. Tests read back its
