@@ -118,8 +118,8 @@ guard. The proof starts from the file's text.
 
 **The names.** A frequency has the name from each of its own lines, once each, and no others. A name
 is made from just the words between the guard and the comment. A listed pair's f1 and f2 have no
-names. This is proved of the names that are kept, and not of the lines that show them. Their order
-and the tidying of their blanks are only tested.
+names. This is proved of the names that are kept, and not of the lines that show them. Their order,
+and the step that makes a line's words into a name, are only tested.
 
 **The limit.** A run is refused for its size exactly when its first candidates times its second
 candidates are more than `--max-pairs`, however large they are. Such a plane is never worked out,
@@ -167,7 +167,7 @@ order, and those add up to all its pairs.
   what those make. Whole runs are compared with a slow model of the spec, on generated sites.
 - The table of best pairs, the lines of `--hits`, the exit codes and the messages, including a bad
   line's number.
-- The order of a frequency's names, the tidying of their blanks, and how `--hits` shows them.
+- Making a line's words into a name, the order of a frequency's names, and how `--hits` shows them.
 - That a run with names prints and saves the same as one without, apart from the lines of `--hits`.
   The code that judges, ranks and draws the pairs is never given a name.
 - That a million pairs against 100 carriers take under half a minute with `--mixes`.
