@@ -107,19 +107,26 @@ against 1000, where it can print 20 MB.
 
 ## What's proved
 
-These hold for any list and any bands, whenever the run gets that far. That it does isn't proved,
-since a plane can be too large for memory.
+These hold for any list and any bands, if the run finishes. That it finishes isn't proved, since a
+plane can be too large for memory. The proofs cover what the program works out from the options and
+the file's text. Reading those in, and printing the table of best pairs and the lines of `--hits`,
+are only tested.
 
-**The list of carriers.** Each line that isn't blank or just a comment gives a carrier with that
-line's first two words as its numbers, whatever its name is, and there are no other carriers. A list
-is accepted exactly when it has such a line, each of those begins with a frequency and a guard that
-are in range, and there's no unusual line break in a comment or within a line that goes on after its
-guard. The proof starts from the file's text.
+**The list of carriers.**
+- Each line gives one carrier, unless it's blank or just a comment. Its first two words are the
+  frequency and the guard. There are no other carriers.
+- A list is accepted exactly when it has at least one carrier's line, each of those begins with a
+  frequency and a guard that are in range, and no unusual line break, such as a form feed, is inside
+  a comment or a named line.
 
-**The names.** A frequency has the name from each of its own lines, once each, and no others. A name
-is made from just the words between the guard and the comment. A listed pair's f1 and f2 have no
-names. This is proved of the names that are kept, and not of the lines that show them. Their order,
-and the step that makes a line's words into a name, are only tested.
+That doesn't prove that the list says what you meant. **If two lines run together, the second
+carrier can be lost without warning,** since it's read as part of the first one's name or comment.
+
+**The names.**
+- A frequency has the names from its own lines, once each, and no others.
+- A name comes only from the words between the guard and the comment. That it has all of those
+  words, spelled as they were written, is only tested.
+- A listed pair's f1 and f2 have no names.
 
 **The limit.** A run is refused for its size exactly when its first candidates times its second
 candidates are more than `--max-pairs`, however large they are. Such a plane is never worked out,
@@ -135,21 +142,21 @@ and nothing is saved.
 order, and those add up to all its pairs.
 
 **The hits,** with `--mixes`.
-- A pair's list of hits has every hit as it's defined above, once each and in order, and nothing
-  else. This is proved of the list, and not of the lines that show it.
+- A listed pair's list of hits has every hit as it's defined above, once each and in order, and
+  nothing else.
 - Its two numbers of hits are the numbers in that list, and are the same for (a, b) as for (b, a).
-- The two new lines of counts give the clean pairs of two different frequencies that have a
+- The two extra lines of counts give the clean pairs of two different frequencies that have a
   two-signal hit, and those that have no hit.
-- All that's said above of verdicts and margins holds with `--mixes` too, so it changes neither.
+- `--mixes` changes no verdict or margin.
 
-**The best pairs.** This is proved of the chosen list, and not of the table that shows it.
+**The best pairs.**
 - Each is clean, comes from the two bands, and has two different frequencies and its exact margin.
 - The widest margin comes first. Ties go to the lower f1, and then to the lower f2. With `--mixes`,
   the fewest two-signal hits and then the fewest three-signal hits come before those.
 - No pair is listed twice, either way round. The higher frequency only comes first if the bands
   don't have that pair the other way round.
-- Any other clean pair of two different candidates is only left out if the list is full of pairs
-  that come before it.
+- No better pair is passed over. A clean pair of two different candidates is listed, one way round
+  or the other, unless the list is full of pairs that come before it.
 
 **The picture.**
 - A PPM has the right header and size. Each pixel has the colour of its own pair's verdict, with the
@@ -158,8 +165,8 @@ order, and those add up to all its pairs.
 - In a PPM, a dirty pair never has a clean pair's colour, each order has its own, and a wider margin
   never has a darker shade. This rests on tables of colours, which are checked whenever the program
   is built.
-- Either kind of picture is only saved once the system has said that its file isn't the list of
-  carriers, and nothing else is saved.
+- Before it saves either kind of picture, the program checks that the file isn't the list of
+  carriers. It saves nothing else.
 
 ## What's only tested
 
