@@ -43,3 +43,56 @@ it as best, gives no warning, and exits with 0.
 - 25 million pairs (15 to 18 s, at most 2.5 GB), a million carriers, 150,000 repeated lines, and
   names of 6 MB. A million pairs against 1000 carriers with `--mixes 12 --hits --best 1` took 51 s,
   as README.md says, but printed 109 MB, where it says "can print 20 MB".
+
+## 2027-01-07, of e3b0da0
+
+**No bug found.** This review looked where the one above didn't, and that one's four questions still
+stand. The tickets, README.md or NOTES.md allow each gap below.
+
+### For the owner to decide, worst first
+
+1. **`--mixes` leaves out the third-order sums, 2A + B and A + B + C.** Run README.md's example:
+   `examples/hilltop.txt --first 151000:157000:25 --second 156000:162000:25 --mixes 12 --hits`.
+   Nine pairs are listed with hits of `none`, and every one has such a sum inside a guard.
+   - The best pair, 151725 and 160500, has 2·4625 + 151725 = 160975, on the railway's 160950 ± 25.
+   - The fourth, 156375 and 156400, has 151325 + 462675 + 156400 = 770400, on public safety's
+     770500 ± 100.
+
+   The counts are right, since the ticket and README.md define a mix as just 2A − B or A + B − C. But
+   README.md opens by saying that `--mixes` ranks pairs by "their third-order mixes", and warns only
+   of "other orders". So a coordinator would take `none` to cover the whole third order. Should the
+   sums be counted, or should the warning name them?
+
+   The gap that it does warn of shows in the same run. The ninth pair has a second-order mix,
+   151325 + 158700 = 310025, on telemetry's 310000 ± 100.
+2. **With `--mixes`, two equal frequencies can be the brightest cell, though they're hit.** Use the
+   lines `152480 25` and `153890 25`, with `--first 155300:155300:1 --second 155300:160300:5000
+   --mixes 12`. 2·153890 − 152480 is exactly 155300, so the cell of 155300 and 160300 is grey. But
+   the cell of 155300 and 155300 has the brightest shade. Where the bands overlap, this draws a
+   bright diagonal through the grey, which the legend doesn't explain. NOTES.md says that these cells
+   are never grey, and they're never listed. Should they look usable?
+3. **`--mixes` can take minutes when there's no pair to study.** Take 2000 carriers, and a plane of
+   one pair whose f1 is on a carrier. It takes 143 s to say that nothing is clean, and under 0.1 s
+   without `--mixes`. With 1000 carriers it takes 18 s. README.md warns of this cost, "however small
+   the plane is". Is that enough?
+4. **A chart within the limit can be too large to view.** Against 300 carriers, Chromium drew the SVG
+   of 1000 by 1000 pairs in 5 s, and that of 2000 by 2000 in 59 s. It hadn't drawn 3000 by 3000
+   (133 MB) after two minutes. README.md advises a PPM at that size, but the program says nothing.
+
+### What was tried
+
+- 4,000 random lists with odd blanks, comments and line endings, against the program as it was
+  before names (840437e). All 2,063 that it accepted print and save the same today. So do the 1,027
+  of those without `--mixes`, against the program before mixes (5d12a28). The release build and the
+  plain build agreed on all 4,000.
+- About 90 command lines, with malformed, extreme and repeated options, and file names that are long
+  or aren't UTF-8. A repeated option takes its last value, so a second `--first` replaces the first.
+- Saving to a named pipe, a folder, a dangling or looping link, a link to standard output, and the
+  file that's on standard input. The list was never overwritten, and a replaced picture kept its
+  permissions. The program's own output is refused as a list.
+- Four charts drawn by Chromium, and compared with their PPMs pixel by pixel. They match everywhere
+  but at the marks. Six more were read by eye, among them one cell, one row, no clean pair and
+  19-digit labels.
+- Listing all of 7.6 million clean pairs, `--hits` for 39,515 pairs, 9 million pairs with no hits to
+  rank them by, and lists of up to a million lines that are reversed, repeated or ended by CR alone.
+  Each took under 6 s.
