@@ -889,6 +889,32 @@ test "a name can't replace the guard, come first or hide a carrier" with scenari
   })
 }
 
+const on_fire = "--first 153890:153890:1 --second 160150:160150:1"
+
+const stray_number =
+  "the name has a number after a digit, as if two lines ran together or a number has a space in it"
+
+fn check_refused(list: Str, line: Int, reason: Str) {
+  write_file("site", list)
+  expect run_command("site {on_fire} -o map.ppm") == refusal("site: line {line}: {reason}")
+  expect read_file_bytes("map.ppm") is none
+}
+
+test "two lines that run together are refused" with scenarios {
+  with_tool(() => {
+    check_refused("# two lists, joined\n152480 50 paging153890 25 fire\n", 2, stray_number)
+    check_refused("152480 50 153890 25\n", 1, stray_number)
+    check_refused("152480 50 paging153890 -0 fire\n", 1, stray_number)
+  })
+}
+
+test "a name that has a NUL character is refused" with scenarios {
+  with_tool(() => {
+    list = "158730 25 police\n152480 50 paging{"\u{0}".repeat(11)}fire\n"
+    check_refused(list, 2, "the name has a NUL character, as in a damaged file")
+  })
+}
+
 test "--help describes names" with scenarios {
   with_tool(() => {
     expect run_command("--help").stdout.contains("A name may follow the guard")
