@@ -908,10 +908,42 @@ test "two lines that run together are refused" with scenarios {
   })
 }
 
+test "a spaced number or a unit is refused" with scenarios {
+  with_tool(() => {
+    check_refused("152480 50 paging\n158730 25 channel 16\n153 890 25 fire\n", 3, stray_number)
+    check_refused("153000 1 000\n", 1, stray_number)
+    check_refused(
+      "153000 1 MHz\n",
+      1,
+      "the name begins with a unit, but the guard has to be in kHz",
+    )
+  })
+}
+
 test "a name that has a NUL character is refused" with scenarios {
   with_tool(() => {
     list = "158730 25 police\n152480 50 paging{"\u{0}".repeat(11)}fire\n"
     check_refused(list, 2, "the name has a NUL character, as in a damaged file")
+  })
+}
+
+test "a name may still have numbers, and a comment may have any" with scenarios {
+  hits = """
+    Hits of 153200 and 160150:
+    2*153200 - 153890 (- fire 1 and 2) gives 152510, on 152480 (2m repeater)
+    153890 (- fire 1 and 2) + 158730 (channel 16) - 160150 gives 152470, on 152480 (2m repeater)
+    152480 (2m repeater) + 160150 - 158730 (channel 16) gives 153900, on 153890 (- fire 1 and 2)
+    152480 (2m repeater) + 160150 - 153890 (- fire 1 and 2) gives 158740, on 158730 (channel 16)
+    153890 (- fire 1 and 2) + 158730 (channel 16) - 152480 (2m repeater) gives 160140, on 160150
+
+    """
+  with_tool(() => {
+    write_file(
+      "site",
+      "152480 50 2m repeater # was 152475 25\n153890 25 - fire 1 and 2\n158730 25 channel 16\n",
+    )
+    expect run_command("site {one_pair} --mixes 12 --hits -o map.ppm")
+      == one_pair_result("   1  153200  160150         665           1             4", hits)
   })
 }
 
