@@ -37,6 +37,9 @@ pub fn ListError.message(self) -> Text {
 // tell whether what follows it is still meant as a comment or a name.
 const unusual_breaks: List<Text> = ["\u{b}", "\u{c}", "\u{85}", "\u{2028}", "\u{2029}"]
 
+// After the guard, one of these would change what it means.
+const units: List<Text> = ["Hz", "MHz", "GHz"]
+
 // The claims' view of a list. Every CR and every LF ends a line, so CR LF adds an empty one.
 spec fn written_lines(text: [u8]) -> List<List<u8>> {
   text.split_where(byte => byte == '\r' or byte == '\n')
@@ -84,8 +87,27 @@ spec fn may_hide_a_line(line: [u8]) -> Bool {
     or (not is_only_comment(line) and content.word_list().size > 2 and is_broken(content.trim()))
 }
 
+// A guard of 0 may be written as -0, so that's a number too.
+spec fn is_numeric(word: [u8]) -> Bool {
+  parsed_int(word) == 0
+    or ((any byte in word { byte is '0'..='9' })
+      and every byte in word { byte is '0'..='9' | '.' | ',' | '+' })
+}
+
+// Whether a name may be the rest of the guard, the remains of another line, or damage.
+spec fn is_suspect(name: [u8]) -> Bool {
+  words = name.word_list()
+  has_unit = words.first() is some(first) and any unit in units { first.equals_no_case_ascii(unit) }
+  has_split_number = any i in 0..words.size {
+    is_numeric(words[i]) and (i == 0 or words[i - 1].last() is some('0'..='9'))
+  }
+
+  has_unit or has_split_number or name.has(0)
+}
+
 spec fn is_understood(line: [u8]) -> Bool {
   not may_hide_a_line(line)
+    and (every name: Text { not (is_called(line, name) and is_suspect(name)) })
     and (is_only_comment(line) or any carrier: Carrier { states(line, carrier) })
 }
 

@@ -1,3 +1,4 @@
+import arrays
 import ./samples { Name }
 
 const two_carriers: List<Carrier> = [
@@ -167,6 +168,86 @@ test "a bad line among them is refused by its number" (before: List<Line>, after
   }
 
   panic("it was accepted")
+}
+
+// What may come before the digits of a frequency or a guard.
+table Prefix | chars: Str {
+  bare       | ""
+  plus       | "+"
+  zeros      | "00"
+  minus      | "-"
+}
+
+// A carrier's line with no comment and no ending, in any of the ways that it can be written.
+data Spelling { carrier: Carrier, prefixes: (Prefix, Prefix), name: Name, gaps: [Spacing; 4] }
+
+fn Spelling.content(self) -> Text {
+  // The only number that can have a minus is a guard of 0.
+  sign = if @prefixes.0 is :minus { "" } else { @prefixes.0.chars }
+  guard = if @prefixes.1 is :minus { 0 } else { @carrier.guard }
+  [start, middle, after, end] = arrays.map(@gaps, gap => gap.chars)
+  name = if @name is :unnamed { "" } else { "{after} {@name.words}" }
+  "{start}{sign}{@carrier.frequency}{middle} {@prefixes.1.chars}{guard}{name}{end}"
+}
+
+// The number of the line that's refused, if one is.
+fn refused_line(text: Str) -> Int? {
+  _ = parse(text) catch :bad_line(number, _) { return number }
+  none
+}
+
+test "carriers' lines that run together never pass as one" (
+  first: Spelling,
+  second: Spelling,
+  more: List<Spelling>,
+  comment: Comment,
+) {
+  lines = ([first, second] + more).map(line => line.content())
+  expect parse(lines.join("\n")).site.carriers.size == lines.size
+
+  // A list that's joined to another may begin with a byte-order mark.
+  joint = each("", "\u{feff}")
+  expect refused_line(lines[..2].join(joint) + comment.chars) == 1
+  expect refused_line(lines.join(joint) + comment.chars) == 1
+}
+
+test "a line is refused if a space splits its frequency or its guard" (
+  carrier: Carrier,
+  name: Name,
+  place: Size,
+) {
+  numbers = "{carrier.frequency} {carrier.guard}"
+  at = 1 + place % (numbers.size - 1)
+  if numbers[at - 1] == ' ' or numbers[at] == ' ' { return }
+
+  space = each(" ", "\t", "\u{a0}", " \u{202f}", " \u{200b} ")
+  expect refused_line("{numbers[..at]}{space}{numbers[at..]} {name.words}") == 1
+}
+
+test "a line is refused if its guard is in another unit" (
+  carrier: Carrier,
+  name: Name,
+  capitals: [Bool; 3],
+) {
+  var unit = ""
+  for i, letter in each("hz", "mhz", "ghz").bytes {
+    unit.push(if capitals[i] { letter.upper_ascii() } else { letter })
+  }
+
+  space = each("", " ", "\u{a0}", " \u{a0}")
+  expect refused_line("{carrier.frequency} {carrier.guard}{space}{unit} {name.words}") == 1
+}
+
+test "a list is refused if any stretch of it has turned to NULs" (
+  first: Spelling,
+  rest: List<Spelling>,
+  place: Size,
+  length: Size,
+) {
+  var chars = ([first] + rest).map(line => line.content()).join("\n").char_list()
+  start = place % chars.size
+  for at in start..=start + length % (chars.size - start) { chars[at] = '\u{0}' }
+  expect refused_line(chars.map(char => "{char}").join("")) is not none
 }
 
 test "any text is read or refused, without a panic" (text: Text) {
