@@ -1,10 +1,9 @@
 # Notes
 
 ## Open questions about the spec
-- Should a name need a letter? The ticket counts the 16 of `channel 16` as a word, so today any words
-  after the guard are a name, even `911`. But then two slips that used to be refused are read as one
-  named carrier: `152480 50 153890 25`, which has lost a line ending, and `152 480 50`, which is
-  152 kHz with a guard of 480. Asking for a letter would catch those two, and refuse `911`.
+- Should `-0` count as a number in a name? The ticket's numbers have no minus, but a guard of 0 may
+  be written `-0`, so `152480 50 paging153890 -0 fire` would pass as one carrier, against rule 16.
+  So today `-0`, `-00` and so on are numbers, and no other word with a minus is.
 
 ## Rules that must always hold
 1. A pair is clean exactly when no product m·f1 + n·f2, with |m| + |n| from 1 to 5, falls within
@@ -34,6 +33,7 @@
 14. Each name in `--hits` belongs to the frequency that it follows, and none of that frequency's
     names is missing.
 15. A list that was accepted before there were names prints and saves just what it did then.
+16. Two carriers' lines that run together, with no comment between, never pass as one named carrier.
 
 ## Other rules
 - A guard is on each side of its carrier, with its edges included. A carrier at 1000 with a guard of

@@ -37,8 +37,14 @@ That prints:
   was cut short can't be told from a whole one**. One that stops at `153890 2` has a narrower guard.
 - A **name** may follow the guard, as in `153890 25 fire & rescue  # since March`. It's one or more
   words in any alphabet, and runs to the comment or the line's end. Blanks around it are dropped,
-  and those between its words become one space. A comment is never a name, but **numbers can be**,
-  so give each carrier its own line, and write no spaces within a number. Only `--hits` shows names.
+  and those between its words become one space. A comment is never a name. Only `--hits` shows names.
+- A line is refused if its name looks like a slip. That's so if the name has a NUL character, if its
+  first word is `Hz`, `MHz` or `GHz` in any capitals, or if a number in it follows a word that ends
+  in a digit, as the guard does. A number is a word that has a digit, and nothing but digits, points,
+  commas and `+`. So is `-0`, since a guard can be written that way. `channel 16` and `2m repeater`
+  are names, but `911` isn't, and `153 890 25 fire` and `152480 50 paging153890 25 fire` are refused.
+  Comments aren't checked like this, so **a comment on an unended line can still swallow a carrier**
+  when you join two lists.
 - `--first` and `--second` are the candidate bands, as `LOW:HIGH:STEP`.
 - `-o` names the picture. A `.svg` is a chart with axes and a legend. It marks the first ten listed
   pairs, with a ring for the first and dots for the rest, and a mark can cover the cells next to it.
@@ -116,11 +122,12 @@ are only tested.
 - Each line gives one carrier, unless it's blank or just a comment. Its first two words are the
   frequency and the guard. There are no other carriers.
 - A list is accepted exactly when it has at least one carrier's line, each of those begins with a
-  frequency and a guard that are in range, and no unusual line break, such as a form feed, is inside
-  a comment or a named line.
+  frequency and a guard that are in range, no name looks like a slip by the rule above, and no
+  unusual line break, such as a form feed, is inside a comment or a named line. Making a line's
+  words into the name that's checked is only tested.
 
-That doesn't prove that the list says what you meant. **If two lines run together, the second
-carrier can be lost without warning,** since it's read as part of the first one's name or comment.
+That doesn't prove that the list says what you meant. A list that was cut short still passes, and so
+does one with a carrier's line run into a comment.
 
 **The names.**
 - A frequency has the names from its own lines, once each, and no others.
@@ -174,13 +181,15 @@ order, and those add up to all its pairs.
   what those make. Whole runs are compared with a slow model of the spec, on generated sites.
 - The table of best pairs, the lines of `--hits`, the exit codes and the messages, including a bad
   line's number.
+- That the rule for names refuses any carriers' lines that run together with no comment between, and
+  any frequency or guard that a space splits.
 - Making a line's words into a name, the order of a frequency's names, and how `--hits` shows them.
 - That a run with names prints and saves the same as one without, apart from the lines of `--hits`.
   The code that judges, ranks and draws the pairs is never given a name.
 - That a million pairs against 100 carriers take under half a minute with `--mixes`.
 - That a run which is allowed prints and saves the same whatever the limit is, that one which is
   refused prints nothing on standard output, and that the limit is 25000000 by default.
-- Which unusual line breaks are refused in a comment or a named line.
+- Which unusual line breaks are refused in a comment or a named line, and which units in a name.
 - The actual colours, that the shade does brighten with the margin, and that the grey is far from
   every shade and tint.
 - All of the SVG, including that it marks just the first ten listed pairs. Tests read back its

@@ -10,6 +10,9 @@ pub table Problem  | message: Str {
   bad_guard        | "the guard has to be a whole number of kHz, from 0 to 10^18"
   break_in_comment | "the comment has an unusual kind of line break, which could hide a carrier"
   break_in_line    | "the line has an unusual kind of line break, which could hide a carrier"
+  number_in_name   | "the name has a number after a digit, as if two lines ran together or a number has a space in it"
+  unit_in_name     | "the name begins with a unit, but the guard has to be in kHz"
+  nul_in_name      | "the name has a NUL character, as in a damaged file"
 }
 
 pub type CarrierList { pub readonly site: Site, pub readonly names: Names }
@@ -106,12 +109,40 @@ spec fn is_suspect(name: [u8]) -> Bool {
 }
 
 spec fn is_understood(line: [u8]) -> Bool {
-  not may_hide_a_line(line)
-    and (every name: Text { not (is_called(line, name) and is_suspect(name)) })
-    and (is_only_comment(line) or any carrier: Carrier { states(line, carrier) })
+  if may_hide_a_line(line) { return false }
+  if is_only_comment(line) { return true }
+
+  (any carrier: Carrier { states(line, carrier) })
+    and every name: Text { not (is_called(line, name) and is_suspect(name)) }
 }
 
 fn has_unusual_break(text: Str) -> Bool { unusual_breaks.any(mark => text.contains(mark)) }
+
+// Any guard is a number, even -0, or its line could run into the one before it unnoticed.
+fn is_number(word: [u8]) -> Bool {
+  claim result == is_numeric(word)
+
+  word.to_int() == 0
+    or (word.any(byte => byte.is_digit()) and word.all(byte => byte is '0'..='9' | '.' | ',' | '+'))
+}
+
+// Fails for a name that's more likely to be a slip, which would lose a carrier or change its guard.
+fn check_name(name: Str) {
+  claim fails == is_suspect(name)
+
+  if name.has(0) { fail Problem.nul_in_name }
+
+  words = name.words().list()
+  if words.first() is some(first) and units.any(unit => first.bytes.equals_no_case_ascii(unit)) {
+    fail Problem.unit_in_name
+  }
+
+  for i, word in words {
+    // The first word follows the guard.
+    follows_digit = i == 0 or words[i - 1].bytes.last() is some('0'..='9')
+    if follows_digit and is_number(word) { fail Problem.number_in_name }
+  }
+}
 
 data Entry { carrier: Carrier, name: Text? }
 
@@ -139,7 +170,9 @@ fn parse_line(line: Str) -> Entry? {
     guard: parse_guard(guard) else fail Problem.bad_guard,
   }
 
-  Entry { carrier, name: tidy_name(words[2..].join(" ")) }
+  name = tidy_name(words[2..].join(" "))
+  if name is some(tidy) { check_name(tidy) }
+  Entry { carrier, name }
 }
 
 const line_ends = ascii_set("\r\n")

@@ -44,10 +44,10 @@ test "a form feed that can't hide a carrier is still a blank" {
 }
 
 test "a name runs from the guard to the comment or the line's end" {
-  list = parse("1000\t10\t Météo   nord  # until June\r\n2000 0 fire & rescue#main\n3000 5 5")
+  list = parse("1000\t10\t Météo   nord  # until June\r\n2000 0 fire & rescue#main\n3000 5 5a")
   expect list.names.at(1000) == ["Météo nord"]
   expect list.names.at(2000) == ["fire & rescue"]
-  expect list.names.at(3000) == ["5"]
+  expect list.names.at(3000) == ["5a"]
 }
 
 test "neither a comment nor a blank is a name" {
@@ -65,6 +65,35 @@ test "a number with grouped digits isn't split to make a name" {
   space = each("\u{a0}", "\u{202f}")
   expect parse("152{space}480 50") fails :bad_line(1, :bad_frequency)
   expect parse("152480 1{space}000") fails :bad_line(1, :bad_guard)
+}
+
+test "a number in a name can't follow a word that ends in a digit, such as the guard" {
+  start = each("", "channel 16 ", "B2\u{a0}", "2m repeater, 70 ")
+  number = each("911", "0", "+25", "12.5", "1,000", ".5", "5.", "1+1", "-0", "9".repeat(30))
+  expect parse("1000 10 {start}{number}{each("", " fire", "# 1")}") fails :bad_line(
+    1,
+    :number_in_name,
+  )
+}
+
+test "any other name is kept, even with no letter, or with a number or a unit" {
+  name = each(
+    "channel 16",
+    "2m repeater",
+    "1a 2",
+    "ch 1 - 2",
+    "ch 1, 2",
+    "ch 1 -2",
+    "9-1-1",
+    "+",
+    "...",
+    "٩١١",
+    "kHz",
+    "MHz2",
+    "Hzz",
+    "on 154 MHz",
+  )
+  expect parse("1000 10 {name} # 2000 0 \u{0}").names.at(1000) == [name]
 }
 
 test "a bad line is refused by its number" {
