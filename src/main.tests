@@ -585,13 +585,15 @@ test "--hits gives a mix without its sign" with scenarios {
     Clean with no hit: 0
 
     Best  f1 kHz  f2 kHz  Margin kHz  Two-signal  Three-signal
-       1    1000    5700         300           1             3
+       1    1000    5700         300           2             4
 
     Hits of 1000 and 5700:
     2*1000 - 2300 gives 300, on 300
+    2*1000 + 300 gives 2300, on 2300
     2300 + 5700 - 9000 gives 1000, on 1000
     1000 + 5700 - 9000 gives 2300, on 2300
     1000 + 2300 - 9000 gives 5700, on 5700
+    1000 + 2300 + 5700 gives 9000, on 9000
 
     """
   with_tool(() => {
@@ -599,6 +601,54 @@ test "--hits gives a mix without its sign" with scenarios {
     result =
       run_command("site --first 1000:1000:1 --second 5700:5700:1 --mixes 0 --hits -o map.svg")
     expect result == CommandResult { stdout }
+  })
+}
+
+test "2A + B and A + B + C are mixes too" with scenarios {
+  stdout = """
+    Clean pairs: 2 of 2
+    Dirty at order 1: 0
+    Dirty at order 2: 0
+    Dirty at order 3: 0
+    Dirty at order 4: 0
+    Dirty at order 5: 0
+    Clean with a two-signal hit: 1
+    Clean with no hit: 0
+
+    Best  f1 kHz  f2 kHz  Margin kHz  Two-signal  Three-signal
+       1  156400  160500         425           0             1
+       2  151725  160500         375           1             0
+
+    Hits of 156400 and 160500:
+    151325 + 156400 + 462675 (business) gives 770400, on 770500 (public safety)
+
+    Hits of 151725 and 160500:
+    2*4625 (HF link) + 151725 gives 160975, on 160950 (railway)
+
+    """
+  with_tool(() => {
+    write_file(
+      "site",
+      "4625 10 HF link\n160950 25 railway\n151325 25\n462675 25 business\n770500 100 public safety\n",
+    )
+    result = run_command(
+      "site --first 151725:156400:4675 --second 160500:160500:25 --mixes 12 --hits -o map.svg"
+    )
+    expect result == CommandResult { stdout }
+  })
+}
+
+test "in a tie, the difference comes before the sum" with scenarios {
+  hits = """
+    Hits of 2000 and 7300:
+    2*1000 - 10 gives 1990, on 2000
+    2*1000 + 10 gives 2010, on 2000
+
+    """
+  with_tool(() => {
+    write_file("site", "1000 0\n10 0\n")
+    expect run_command("site --first 2000:2000:1 --second 7300:7300:1 --mixes 12 --hits -o map.ppm")
+      == one_pair_result("   1    2000    7300         300           2             0", hits)
   })
 }
 
