@@ -79,6 +79,36 @@ pub spec fn Hits.are_in_order(self) -> Bool {
     and every i in 1..threes.size { threes[i - 1] < threes[i] }
 }
 
+// The harm to avoid, said without naming the kinds of mix: a third-order product of two or three
+// transmitters, with any signs, lands on another one, and the pair's hits don't show it.
+pub proof fn no_product_is_missed(
+  hits: Hits,
+  carriers: [Carrier],
+  first: Carrier,
+  second: Carrier,
+  signals: [Frequency; 3],
+  factors: [Int; 3],
+  victim: Carrier,
+) {
+  transmitters = carriers + [second] + [first]
+  (x, y, z) = (signals[0], signals[1], signals[2])
+  (l, m, n) = (factors[0], factors[1], factors[2])
+  product = l * x + m * y + n * z
+  involved = if n == 0 { [victim.frequency, x, y] } else { [victim.frequency, x, y, z] }
+
+  require hits.are_exact(carriers, first, second), transmitters.has(victim)
+  require involved.all_distinct(khz => khz), every khz in involved { is_among(transmitters, khz) }
+  require involved.has(first.frequency) or involved.has(second.frequency)
+  require l != 0, m != 0, l.abs() + m.abs() + n.abs() == 3
+  require victim.low() <= product <= victim.high(), product >= 0
+
+  claim if n == 0 {
+    any hit in hits.two_signal { hit.on == victim.frequency and hit.mix() == product }
+  } else {
+    any hit in hits.three_signal { hit.on == victim.frequency and hit.mix() == product }
+  }
+}
+
 // The two-signal hits that a new transmitter has with just x and y.
 fn two_signal_among(new: Carrier, x: Carrier, y: Carrier) -> List<TwoSignalHit> {
   proved require new.frequency != x.frequency and new.frequency != y.frequency

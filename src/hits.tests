@@ -13,24 +13,28 @@ fn listed(
   first = Carrier { frequency: f1, guard }
   hits = list_hits(site.transmitters(), first, Carrier { frequency: f2, guard })
   var two_signal = List<List<Int>>(), three_signal = List<List<Int>>()
-  for hit in hits.two_signal { two_signal.push([hit.on, hit.a, hit.b]) }
-  for hit in hits.three_signal { three_signal.push([hit.on, hit.a, hit.b, hit.c]) }
+  for hit in hits.two_signal { two_signal.push([hit.on, hit.a, -hit.b]) }
+  for hit in hits.three_signal { three_signal.push([hit.on, hit.a, hit.b, -hit.c]) }
   (two_signal, three_signal)
 }
 
 test "a guard includes its edges, for an existing carrier and for a new one" {
   carriers = [(1000, 5), (1100, 5)]
   expect listed(carriers, 3, 1206, 5000).0.is_empty()
-  expect listed(carriers, 3, 1205, 5000).0 == [[1000, 1100, 1205]]
-  expect listed(carriers, 3, 1204, 5000).0 == [[1000, 1100, 1204]]
-  expect listed(carriers, 3, 1203, 5000).0 == [[1000, 1100, 1203], [1203, 1100, 1000]]
+  expect listed(carriers, 3, 1205, 5000).0 == [[1000, 1100, -1205]]
+  expect listed(carriers, 3, 1204, 5000).0 == [[1000, 1100, -1204]]
+  expect listed(carriers, 3, 1203, 5000).0 == [[1000, 1100, -1203], [1203, 1100, -1000]]
 }
 
 test "a mix is taken without its sign" {
   (two_signal, three_signal) = listed([(300, 0), (2300, 0), (9000, 0)], 0, 1000, 5700)
-  expect two_signal == [[300, 1000, 2300]]
-  expect three_signal
-    == [[1000, 2300, 5700, 9000], [2300, 1000, 5700, 9000], [5700, 1000, 2300, 9000]]
+  expect two_signal == [[300, 1000, -2300], [2300, 1000, 300]]
+  expect three_signal == [
+    [1000, 2300, 5700, -9000],
+    [2300, 1000, 5700, -9000],
+    [5700, 1000, 2300, -9000],
+    [9000, 1000, 2300, 5700],
+  ]
 }
 
 test "a hit among the existing carriers alone doesn't count" {

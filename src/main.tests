@@ -724,10 +724,14 @@ fn model_mix_listing(
     lists.add("\nHits of {f1} and {f2}:\n")
     if twos.size + threes.size == 0 { lists.add("none\n") }
     for hit in twos + threes {
-      shown = hit.map(khz => if khz == f1 or khz == f2 { "{khz}" } else { model_label(names, khz) })
+      shown = hit.map(term => term.abs()).map(khz => {
+        if khz == f1 or khz == f2 { "{khz}" } else { model_label(names, khz) }
+      })
+
+      sign = if hit.any(term => term < 0) { "-" } else { "+" }
       mix = match hit {
-        [_, a, b] => "2*{shown[1]} - {shown[2]} gives {(2 * a - b).abs()}"
-        [_, a, b, c] => "{shown[1]} + {shown[2]} - {shown[3]} gives {(a + b - c).abs()}"
+        [_, a, b] => "2*{shown[1]} {sign} {shown[2]} gives {(2 * a + b).abs()}"
+        [_, a, b, c] => "{shown[1]} + {shown[2]} {sign} {shown[3]} gives {(a + b + c).abs()}"
         else => panic("not a hit")
       }
 

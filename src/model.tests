@@ -49,7 +49,7 @@ pub fn model_ranking(carriers: [(Int, Int)], first: [Int], second: [Int]) -> Lis
 pub const model_tints: List<Text> = ["ffe066", "f9a03f", "ec5b38", "c92a52", "8a1c5c"]
 pub const model_grey = "808080"
 
-// A clean pair's two-signal hits as [on, A, B], and its three-signal hits as [on, A, B, C], in
+// A clean pair's two-signal hits as [on, A, ±B], and its three-signal hits as [on, A, B, ±C], in
 // order.
 pub fn model_hits(
   carriers: [(Int, Int)],
@@ -68,13 +68,19 @@ pub fn model_hits(
     width = guards.get(on) else panic("it has no guard")
     for a in transmitters {
       for b in transmitters {
-        if ((2 * a - b).abs() - on).abs() <= width and counts([on, a, b], f1, f2) {
-          two_signal.push([on, a, b])
+        for last in [-b, b] {
+          if ((2 * a + last).abs() - on).abs() <= width and counts([on, a, b], f1, f2) {
+            two_signal.push([on, a, last])
+          }
         }
 
+        if a >= b { continue }
         for c in transmitters {
-          if a < b and ((a + b - c).abs() - on).abs() <= width and counts([on, a, b, c], f1, f2) {
-            three_signal.push([on, a, b, c])
+          for last in [-c, c] {
+            if 0 < last <= b { continue }  // A sum of three is written with them rising.
+            if ((a + b + last).abs() - on).abs() <= width and counts([on, a, b, c], f1, f2) {
+              three_signal.push([on, a, b, last])
+            }
           }
         }
       }

@@ -29,8 +29,9 @@ pub data TinyBand { low: Tiny, steps: Few, step: Step }
 
 pub fn TinyBand.band(self) -> Band { Band { low: @low, high: @low + @steps * @step, step: @step } }
 
-// Carriers on both sides of the small bands, whose mixes with a clean pair often hit.
-pub type Beside = Int where (60 <= it <= 90) or (150 <= it <= 180)
+// Carriers on both sides of the small bands, whose mixes with a clean pair often hit. The highest
+// are where the sums land.
+pub type Beside = Int where (60 <= it <= 90) or (150 <= it <= 180) or (275 <= it <= 295)
 pub type MixingSite = List<(Beside, Few)> where 2 <= it.size <= 5
 
 pub table Name | words: Str {
