@@ -70,21 +70,22 @@ guard on each side of both new frequencies, in whole kHz from 0 to 10^18.
 
 - The transmitters are f1, f2 and the existing carriers. Lines with the same frequency are one
   transmitter, with the widest of their guards.
-- A two-signal mix is 2A − B, and a three-signal mix is A + B − C, where A, B and C are different
-  transmitters. A + B − C and B + A − C are one mix. A mix is taken without its sign.
+- A two-signal mix is 2A − B or 2A + B, and a three-signal mix is A + B − C or A + B + C, where A, B
+  and C are different transmitters. A + B − C and B + A − C are one mix, and so is A + B + C in any
+  order. A mix is taken without its sign.
 - A hit is a mix within the guard of a transmitter that isn't in that mix, edges included. It only
   counts if f1 or f2 is in the mix, or is the one that's hit.
 - One mix within two guards is two hits, and so are two mixes at one frequency.
 
 With `--mixes 12`, the example above goes on like this after its six counts:
 
-    Clean with a two-signal hit: 27331
-    Clean with no hit: 10
+    Clean with a two-signal hit: 28951
+    Clean with no hit: 0
 
     Best  f1 kHz  f2 kHz  Margin kHz  Two-signal  Three-signal
-       1  151725  160500         375           0             0
-       2  151725  161450         375           0             0
-       3  151725  161475         375           0             0
+       1  156375  156400         275           0             1
+       2  152200  160500         230           0             1
+       3  152200  160525         230           0             1
 
 Like the six, those two count places in the plane, so a pair may count both ways round. The fewest
 two-signal hits come first, since those need only two transmitters on the air. Then come the fewest
@@ -93,11 +94,12 @@ and every other keeps its colour, even if it has three-signal hits.
 
 `--hits` needs `--mixes`, and says after the table what each listed pair's hits are, or `none`:
 
-    Hits of 153200 and 160150:
-    2*153200 - 153890 (fire) gives 152510, on 152480 (paging)
-    153890 (fire) + 158730 (police) - 160150 gives 152470, on 152480 (paging)
+    Hits of 156375 and 156400:
+    151325 (forestry) + 156400 + 462675 (business) gives 770400, on 770500 (public safety)
 
-Two-signal hits come first. Each kind rises by the frequency that's hit, and then by A, B and C.
+Two-signal hits come first, and are written as in `2*4625 (HF link) + 151725`. Each kind rises by
+the frequency that's hit, and then by A, B and C. In a tie, the difference comes before the sum.
+Frequencies that are added in a three-signal mix are in rising order.
 
 A named carrier's frequency is followed by its name, whether it's in the mix or is the one that's
 hit. The number after `gives` never has a name, and nor do f1 and f2. Where several lines have one
@@ -151,6 +153,7 @@ order, and those add up to all its pairs.
 **The hits,** with `--mixes`.
 - A listed pair's list of hits has every hit as it's defined above, once each and in order, and
   nothing else.
+- Those mixes are all the third-order products of two or three transmitters, whatever their signs.
 - Its two numbers of hits are the numbers in that list, and are the same for (a, b) as for (b, a).
 - The two extra lines of counts give the clean pairs of two different frequencies that have a
   two-signal hit, and those that have no hit.

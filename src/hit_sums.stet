@@ -6,7 +6,12 @@ import ./site { Carrier, are_apart, lands_on }
 pub spec fn twos_among(new: Carrier, x: Carrier, y: Carrier) -> Int {
   (f, a, b) = (new.frequency, x.frequency, y.frequency)
   if a == b { return 0 }
-  Int(lands_on(2 * f - a, y)) + Int(lands_on(2 * a - f, y)) + Int(lands_on(2 * a - b, new))
+  Int(lands_on(2 * f - a, y))
+    + Int(lands_on(2 * a - f, y))
+    + Int(lands_on(2 * a - b, new))
+    + Int(lands_on(2 * f + a, y))
+    + Int(lands_on(2 * a + f, y))
+    + Int(lands_on(2 * a + b, new))
 }
 
 pub spec fn threes_among(new: Carrier, x: Carrier, y: Carrier, z: Carrier) -> Int {
@@ -15,6 +20,8 @@ pub spec fn threes_among(new: Carrier, x: Carrier, y: Carrier, z: Carrier) -> In
   Int(lands_on(f + a - b, z))
     + Int(a < b and lands_on(a + b - f, z))
     + Int(a < b and lands_on(a + b - c, new))
+    + Int(a < b and lands_on(a + b + f, z))
+    + Int(a < b < c and lands_on(a + b + c, new))
 }
 
 // How many it has with all the others.

@@ -4,17 +4,28 @@ part proofs/hits
 import ./hit_sums { pair_threes, pair_twos, threes_among, threes_with, twos_among, twos_with }
 import ./site { Carrier, Frequency, are_apart, lands_on }
 
-// 2a − b is within the guard of the transmitter at `on`.
-pub data TwoSignalHit { a: Frequency, b: Frequency, on: Frequency }
+// 2a − b, or 2a + b for a sum, is within the guard of the transmitter at `on`.
+pub data TwoSignalHit { a: Frequency, b: Frequency, on: Frequency, is_sum: Bool = false }
 
-// The same for a + b − c, where a is the lower of the two that are added.
-pub data ThreeSignalHit { a: Frequency, b: Frequency, c: Frequency, on: Frequency }
+// The same for a + b − c, or a + b + c. Those that are added are in rising order.
+pub data ThreeSignalHit {
+  a: Frequency,
+  b: Frequency,
+  c: Frequency,
+  on: Frequency,
+  is_sum: Bool = false,
+}
 
 pub data Hits { two_signal: List<TwoSignalHit>, three_signal: List<ThreeSignalHit> }
 
 // A mix is taken without its sign.
-pub fn TwoSignalHit.mix(self) -> Int { (2 * @a - @b).abs() }
-pub fn ThreeSignalHit.mix(self) -> Int { (@a + @b - @c).abs() }
+pub fn TwoSignalHit.mix(self) -> Int {
+  if @is_sum { 2 * @a + @b } else { (2 * @a - @b).abs() }
+}
+
+pub fn ThreeSignalHit.mix(self) -> Int {
+  if @is_sum { @a + @b + @c } else { (@a + @b - @c).abs() }
+}
 
 spec fn is_among(transmitters: [Carrier], khz: Int) -> Bool {
   any each in transmitters { each.frequency == khz }
@@ -31,7 +42,7 @@ pub spec fn TwoSignalHit.is_real(self, transmitters: [Carrier]) -> Bool {
     and @a != @b
     and @on != @a
     and @on != @b
-    and is_guarded(transmitters, @on, 2 * @a - @b)
+    and is_guarded(transmitters, @on, if @is_sum { 2 * @a + @b } else { 2 * @a - @b })
 }
 
 pub spec fn ThreeSignalHit.is_real(self, transmitters: [Carrier]) -> Bool {
@@ -39,12 +50,13 @@ pub spec fn ThreeSignalHit.is_real(self, transmitters: [Carrier]) -> Bool {
     and is_among(transmitters, @b)
     and is_among(transmitters, @c)
     and @a < @b
+    and (not @is_sum or @b < @c)
     and @c != @a
     and @c != @b
     and @on != @a
     and @on != @b
     and @on != @c
-    and is_guarded(transmitters, @on, @a + @b - @c)
+    and is_guarded(transmitters, @on, if @is_sum { @a + @b + @c } else { @a + @b - @c })
 }
 
 pub spec fn TwoSignalHit.involves(self, khz: Int) -> Bool { khz == @a or khz == @b or khz == @on }
@@ -71,10 +83,11 @@ pub spec fn Hits.are_exact(self, carriers: [Carrier], first: Carrier, second: Ca
     and @three_signal.all_distinct(hit => hit)
 }
 
-// Each kind rises by the frequency that's hit, and then by a, b and c.
+// Each kind rises by the frequency that's hit, and then by a, b and c. In a tie, the sum comes
+// last.
 pub spec fn Hits.are_in_order(self) -> Bool {
-  twos = @two_signal.map(hit => (hit.on, hit.a, hit.b))
-  threes = @three_signal.map(hit => (hit.on, hit.a, hit.b, hit.c))
+  twos = @two_signal.map(hit => (hit.on, hit.a, hit.b, hit.is_sum))
+  threes = @three_signal.map(hit => (hit.on, hit.a, hit.b, hit.c, hit.is_sum))
   (every i in 1..twos.size { twos[i - 1] < twos[i] })
     and every i in 1..threes.size { threes[i - 1] < threes[i] }
 }
@@ -107,6 +120,25 @@ pub proof fn no_product_is_missed(
   } else {
     any hit in hits.three_signal { hit.on == victim.frequency and hit.mix() == product }
   }
+
+  // It's a sum if the signs all agree. Otherwise, of three, the odd one out is subtracted.
+  on = victim.frequency
+  if n == 0 {
+    (a, b) = if l.abs() == 2 { (x, y) } else { (y, x) }
+    hit = TwoSignalHit { a, b, on, is_sum: l > 0 and m > 0 }
+    prove hit.mix() == product
+    prove hits.two_signal.has(hit)
+  } else if l == m and m == n {
+    (a, c) = (min(min(x, y), z), max(max(x, y), z))
+    hit = ThreeSignalHit { a, b: x + y + z - a - c, c, on, is_sum: true }
+    prove hit.mix() == product
+    prove hits.three_signal.has(hit)
+  } else {
+    (a, b, c) = if l == m { (x, y, z) } else if l == n { (x, z, y) } else { (y, z, x) }
+    hit = ThreeSignalHit { a: min(a, b), b: max(a, b), c, on }
+    prove hit.mix() == product
+    prove hits.three_signal.has(hit)
+  }
 }
 
 // The two-signal hits that a new transmitter has with just x and y.
@@ -119,12 +151,15 @@ fn two_signal_among(new: Carrier, x: Carrier, y: Carrier) -> List<TwoSignalHit> 
   var hits = List<TwoSignalHit>()
   if x.frequency == y.frequency { return hits }
 
-  doubled = TwoSignalHit { a: new.frequency, b: x.frequency, on: y.frequency }
-  subtracted = TwoSignalHit { a: x.frequency, b: new.frequency, on: y.frequency }
-  received = TwoSignalHit { a: x.frequency, b: y.frequency, on: new.frequency }
-  if y.covers(doubled.mix()) { hits.push(doubled) }
-  if y.covers(subtracted.mix()) { hits.push(subtracted) }
-  if new.covers(received.mix()) { hits.push(received) }
+  for is_sum in [false, true] {
+    doubled = TwoSignalHit { a: new.frequency, b: x.frequency, on: y.frequency, is_sum }
+    single = TwoSignalHit { a: x.frequency, b: new.frequency, on: y.frequency, is_sum }
+    received = TwoSignalHit { a: x.frequency, b: y.frequency, on: new.frequency, is_sum }
+    if y.covers(doubled.mix()) { hits.push(doubled) }
+    if y.covers(single.mix()) { hits.push(single) }
+    if new.covers(received.mix()) { hits.push(received) }
+  }
+
   hits
 }
 
@@ -144,13 +179,18 @@ fn three_signal_among(new: Carrier, x: Carrier, y: Carrier, z: Carrier) -> List<
   added = ThreeSignalHit { a: min(f, a), b: max(f, a), c: b, on: c }
   if z.covers(added.mix()) { hits.push(added) }
 
-  // The other two mixes have x + y, which is the same as y + x.
+  // The other mixes have x + y, which is the same as y + x.
   if a > b { return hits }
 
   subtracted = ThreeSignalHit { a, b, c: f, on: c }
   received = ThreeSignalHit { a, b, c, on: f }
   if z.covers(subtracted.mix()) { hits.push(subtracted) }
   if new.covers(received.mix()) { hits.push(received) }
+
+  summed = ThreeSignalHit { a: min(f, a), b: f.clamp(a, b), c: max(f, b), on: c, is_sum: true }
+  received_sum = ThreeSignalHit { a, b, c, on: f, is_sum: true }
+  if z.covers(summed.mix()) { hits.push(summed) }
+  if b < c and new.covers(received_sum.mix()) { hits.push(received_sum) }
   hits
 }
 
@@ -228,7 +268,7 @@ pub fn list_hits(existing: [Carrier], first: Carrier, second: Carrier) -> Hits {
   joined = existing + [second]
   var two_signal = two_signal_with(second, existing) + two_signal_with(first, joined)
   var three_signal = three_signal_with(second, existing) + three_signal_with(first, joined)
-  two_signal.sort_by(hit => (hit.on, hit.a, hit.b))
-  three_signal.sort_by(hit => (hit.on, hit.a, hit.b, hit.c))
+  two_signal.sort_by(hit => (hit.on, hit.a, hit.b, hit.is_sum))
+  three_signal.sort_by(hit => (hit.on, hit.a, hit.b, hit.c, hit.is_sum))
   Hits { two_signal, three_signal }
 }

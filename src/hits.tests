@@ -2,6 +2,10 @@ import ./model { model_hits }
 import ./samples { Tiny, TinyGuard, TinySite }
 import ./site { Guard, Site, max_khz }
 
+fn signed(khz: Int, is_sum: Bool) -> Int {
+  if is_sum { khz } else { -khz }
+}
+
 // The hits, in the model's form.
 fn listed(
   carriers: [(Int, Int)],
@@ -13,8 +17,11 @@ fn listed(
   first = Carrier { frequency: f1, guard }
   hits = list_hits(site.transmitters(), first, Carrier { frequency: f2, guard })
   var two_signal = List<List<Int>>(), three_signal = List<List<Int>>()
-  for hit in hits.two_signal { two_signal.push([hit.on, hit.a, -hit.b]) }
-  for hit in hits.three_signal { three_signal.push([hit.on, hit.a, hit.b, -hit.c]) }
+  for hit in hits.two_signal { two_signal.push([hit.on, hit.a, signed(hit.b, hit.is_sum)]) }
+  for hit in hits.three_signal {
+    three_signal.push([hit.on, hit.a, hit.b, signed(hit.c, hit.is_sum)])
+  }
+
   (two_signal, three_signal)
 }
 
@@ -35,6 +42,15 @@ test "a mix is taken without its sign" {
     [5700, 1000, 2300, -9000],
     [9000, 1000, 2300, 5700],
   ]
+}
+
+test "a sum of three is one mix, whichever of them is new, and comes after its difference" {
+  (carrier, f1, f2) = each((10, 1000, 3300), (1000, 10, 3300), (3300, 1000, 10))
+  expect listed([(carrier, 0), (4310, 0)], 0, f1, f2).1.filter(hit => hit[0] == 4310)
+    == [[4310, 10, 1000, 3300]]
+  expect listed([(carrier, 0), (3301, 1011)], 0, f1, f2).1
+      .filter(hit => hit[..3] == [3301, 10, 1000])
+    == [[3301, 10, 1000, -3300], [3301, 10, 1000, 3300]]
 }
 
 test "a hit among the existing carriers alone doesn't count" {

@@ -407,15 +407,15 @@ test "--mixes counts the pairs with hits, and lists those with the fewest" with 
     Dirty at order 3: 4258
     Dirty at order 4: 2331
     Dirty at order 5: 2289
-    Clean with a two-signal hit: 27331
-    Clean with no hit: 10
+    Clean with a two-signal hit: 28951
+    Clean with no hit: 0
 
     Best  f1 kHz  f2 kHz  Margin kHz  Two-signal  Three-signal
-       1  151725  160500         375           0             0
-       2  151725  161450         375           0             0
-       3  151725  161475         375           0             0
-       4  156375  156400         275           0             0
-       5  153800  160500          65           0             0
+       1  156375  156400         275           0             1
+       2  152200  160500         230           0             1
+       3  152200  160525         230           0             1
+       4  153800  160500          65           0             1
+       5  153800  160525          65           0             1
 
     """
   with_tool(() => {

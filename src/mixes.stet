@@ -99,7 +99,7 @@ fn Sweep.add_transmitter(edit self, added: Carrier, others: [Carrier]) {
   }
 }
 
-// For a new frequency f, these are 2f − x on y, 2x − f on y, and 2x − y on f.
+// For a new frequency f, these are 2f ± x on y, 2x ± f on y, and 2x ± y on f.
 fn add_two_signal(edit profile: Profile, guard: Guard, x: Carrier, y: Carrier) {
   claim profile.band == old profile.band
   claim every i in 0..profile.band.count() {
@@ -111,9 +111,13 @@ fn add_two_signal(edit profile: Profile, guard: Guard, x: Carrier, y: Carrier) {
   profile.add_doubled_mix(-x.frequency, y)
   profile.add_mix(-2 * x.frequency, y)
   profile.add_received(2 * x.frequency - y.frequency, guard)
+
+  profile.add_doubled_mix(x.frequency, y)
+  profile.add_mix(2 * x.frequency, y)
+  profile.add_received(2 * x.frequency + y.frequency, guard)
 }
 
-// These are f + x − y on z, x + y − f on z, and x + y − z on f.
+// These are f + x − y on z, x + y ± f on z, and x + y ± z on f.
 fn add_three_signal(edit profile: Profile, guard: Guard, x: Carrier, y: Carrier, z: Carrier) {
   claim profile.band == old profile.band
   claim every i in 0..profile.band.count() {
@@ -127,6 +131,8 @@ fn add_three_signal(edit profile: Profile, guard: Guard, x: Carrier, y: Carrier,
   if a < b {
     profile.add_mix(-(a + b), z)
     profile.add_received(a + b - c, guard)
+    profile.add_mix(a + b, z)
+    if b < c { profile.add_received(a + b + c, guard) }
   }
 }
 

@@ -13,8 +13,8 @@ pub spec fn Profile.at(self, index: Int) -> Int {
 }
 
 // What the other transmitters add to a mix, and the edges of a range. Their sums fit in an Int.
-pub type Offset = Int where -2 * max_khz <= it <= 2 * max_khz
-type Edge = Int where -4 * max_khz <= it <= 4 * max_khz
+pub type Offset = Int where -3 * max_khz <= it <= 3 * max_khz
+type Edge = Int where -5 * max_khz <= it <= 5 * max_khz
 
 pub fn Profile.new(band: Band) -> Profile {
   claim result.band == band

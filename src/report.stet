@@ -64,6 +64,10 @@ pub fn best_table(plane: Plane, best: [Pair]) -> Text {
   unicode.format_table(rows, [:right, :right, :right, :right, :right, :right])
 }
 
+fn sign(is_sum: Bool) -> Str {
+  if is_sum { "+" } else { "-" }
+}
+
 // What a listed pair's hits are, after a blank line.
 pub fn hit_list(pair: Pair, hits: Hits, names: Names) -> Text {
   // This is why `label` shows f1 and f2 without names.
@@ -71,12 +75,12 @@ pub fn hit_list(pair: Pair, hits: Hits, names: Names) -> Text {
 
   var text = "\nHits of {pair.f1} and {pair.f2}:\n"
   for hit in hits.two_signal {
-    mix = "2*{names.label(hit.a)} - {names.label(hit.b)}"
+    mix = "2*{names.label(hit.a)} {sign(hit.is_sum)} {names.label(hit.b)}"
     text.add("{mix} gives {hit.mix()}, on {names.label(hit.on)}\n")
   }
 
   for hit in hits.three_signal {
-    mix = "{names.label(hit.a)} + {names.label(hit.b)} - {names.label(hit.c)}"
+    mix = "{names.label(hit.a)} + {names.label(hit.b)} {sign(hit.is_sum)} {names.label(hit.c)}"
     text.add("{mix} gives {hit.mix()}, on {names.label(hit.on)}\n")
   }
 

@@ -4,20 +4,26 @@ part of hits
 // Whether this is a hit that the new transmitter has with just x and y, in that order.
 spec fn TwoSignalHit.is_from(self, new: Carrier, x: Carrier, y: Carrier) -> Bool {
   (f, a, b) = (new.frequency, x.frequency, y.frequency)
+  mix = if @is_sum { 2 * @a + @b } else { 2 * @a - @b }
   a != b
-    and (((@a == f and @b == a and @on == b) and lands_on(2 * f - a, y))
-      or ((@a == a and @b == f and @on == b) and lands_on(2 * a - f, y))
-      or ((@a == a and @b == b and @on == f) and lands_on(2 * a - b, new)))
+    and (((@a == f and @b == a and @on == b) and lands_on(mix, y))
+      or ((@a == a and @b == f and @on == b) and lands_on(mix, y))
+      or ((@a == a and @b == b and @on == f) and lands_on(mix, new)))
 }
 
 spec fn ThreeSignalHit.is_from(self, new: Carrier, x: Carrier, y: Carrier, z: Carrier) -> Bool {
   (f, a, b, c) = (new.frequency, x.frequency, y.frequency, z.frequency)
-  a != b
-    and a != c
-    and b != c
-    and (((@a == min(f, a) and @b == max(f, a) and @c == b and @on == c) and lands_on(f + a - b, z))
-      or (a < b and (@a == a and @b == b and @c == f and @on == c) and lands_on(a + b - f, z))
-      or (a < b and (@a == a and @b == b and @c == c and @on == f) and lands_on(a + b - c, new)))
+  if a == b or a == c or b == c { return false }
+
+  if @is_sum {
+    has_new = @a == min(f, a) and @b == min(max(f, a), b) and @c == max(f, b)
+    return (a < b and has_new and @on == c and lands_on(a + b + f, z))
+      or (a < b < c and (@a == a and @b == b and @c == c and @on == f) and lands_on(a + b + c, new))
+  }
+
+  ((@a == min(f, a) and @b == max(f, a) and @c == b and @on == c) and lands_on(f + a - b, z))
+    or (a < b and (@a == a and @b == b and @c == f and @on == c) and lands_on(a + b - f, z))
+    or (a < b and (@a == a and @b == b and @c == c and @on == f) and lands_on(a + b - c, new))
 }
 
 // Whether it comes from some of the others whose indexes are before these.
