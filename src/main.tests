@@ -407,7 +407,7 @@ test "--mixes counts the pairs with hits, and lists those with the fewest" with 
     Dirty at order 3: 4258
     Dirty at order 4: 2331
     Dirty at order 5: 2289
-    Clean with a two-signal hit: 28951
+    Clean with a two-signal hit: 28985
     Clean with no hit: 0
 
     Best  f1 kHz  f2 kHz  Margin kHz  Two-signal  Three-signal
@@ -450,6 +450,58 @@ test "a pair counts both ways round but is listed once, and f1 = f2 isn't studie
   with_tool(() => {
     write_file("site", "1000 5\n1100 5\n")
     result = run_command("site --first 1200:1320:40 --second 1200:1320:40 --mixes 0 -o map.svg")
+    expect result == CommandResult { stdout }
+  })
+}
+
+test "a pair isn't listed if one frequency or its harmonic is in the other's guard" with scenarios {
+  stdout = """
+    Clean pairs: 12 of 12
+    Dirty at order 1: 0
+    Dirty at order 2: 0
+    Dirty at order 3: 0
+    Dirty at order 4: 0
+    Dirty at order 5: 0
+    Clean with a two-signal hit: 5
+    Clean with no hit: 7
+
+    Best  f1 kHz  f2 kHz  Margin kHz  Two-signal  Three-signal
+       1  100000  600012       47470           0             0
+       2   99999  300012       47468           0             0
+       3   99999  400012       47468           0             0
+       4   99999  500012       47468           0             0
+       5   99999  600012       47468           0             0
+       6   99999  100012       47455           0             0
+       7   99999  200012       47454           0             0
+
+    """
+  with_tool(() => {
+    write_file("site", "152480 50\n")
+    result =
+      run_command("site --first 99999:100000:1 --second 100012:600012:100000 --mixes 12 -o map.svg")
+    expect result == CommandResult { stdout }
+  })
+}
+
+test "it says when every clean pair clashes" with scenarios {
+  stdout = """
+    Clean pairs: 4 of 4
+    Dirty at order 1: 0
+    Dirty at order 2: 0
+    Dirty at order 3: 0
+    Dirty at order 4: 0
+    Dirty at order 5: 0
+    Clean with a two-signal hit: 4
+    Clean with no hit: 0
+
+    Every clean pair clashes.
+
+    """
+  with_tool(() => {
+    write_file("site", "152480 50\n")
+    result = run_command(
+      "site --first 160000:160001:1 --second 160000:160001:1 --mixes 12 --hits -o map.svg"
+    )
     expect result == CommandResult { stdout }
   })
 }
