@@ -427,7 +427,7 @@ test "--mixes counts the pairs with hits, and lists those with the fewest" with 
   })
 }
 
-test "a pair counts both ways round but is listed once, and f1 = f2 isn't studied" with scenarios {
+test "a pair counts both ways round but is listed once, and f1 = f2 clashes" with scenarios {
   stdout = """
     Clean pairs: 16 of 16
     Dirty at order 1: 0
@@ -435,7 +435,7 @@ test "a pair counts both ways round but is listed once, and f1 = f2 isn't studie
     Dirty at order 3: 0
     Dirty at order 4: 0
     Dirty at order 5: 0
-    Clean with a two-signal hit: 6
+    Clean with a two-signal hit: 10
     Clean with no hit: 6
 
     Best  f1 kHz  f2 kHz  Margin kHz  Two-signal  Three-signal
@@ -838,6 +838,16 @@ test "the shades stay as they are, even if the widest margin's pair is grey" wit
     expect run_command("{command} --mixes 0").exit_code == 0
     image = read_file_bytes("map.ppm") else panic("it wasn't saved")
     expect "#{codec.hex(image.last_items(6))}" == shade(45, 95).css() + model_grey
+  })
+}
+
+test "two equal frequencies are grey" with scenarios {
+  with_tool(() => {
+    write_file("site", "152480 25\n153890 25\n")
+    command = "site --first 155300:155300:1 --second 155300:160300:5000 -o map.ppm"
+    expect run_command("{command} --mixes 12").exit_code == 0
+    image = read_file_bytes("map.ppm") else panic("it wasn't saved")
+    expect codec.hex(image.last_items(6)) == model_grey.repeat(2)
   })
 }
 
