@@ -2,11 +2,11 @@
 import codec
 import server/scenarios { CommandResult, read_file, read_file_bytes, run_command, write_file }
 import ./model {
-  model_grey, model_hits, model_label, model_margin, model_mix_ranking, model_ranking, model_tints,
-  model_verdict,
+  model_clashes, model_grey, model_hits, model_label, model_margin, model_mix_ranking,
+  model_ranking, model_tints, model_verdict,
 }
 import ./palette { shade }
-import ./samples { Few, FewCarriers, MixingSite, Name, SmallBand }
+import ./samples { Few, FewCarriers, MixingSite, Name, SmallBand, TinyBand }
 
 const band_options = "--first 1000:1020:10 --second 1020:1030:10"
 const three_carriers = "152480 50\n153890 25\n155340 25\n"
@@ -742,17 +742,15 @@ test "--help describes --mixes and --hits" with scenarios {
   })
 }
 
-// Each pair's numbers of two-signal and three-signal hits, row by row, if it's studied.
-fn model_hit_counts(
-  carriers: [(Int, Int)],
-  guard: Int,
-  first: [Int],
-  second: [Int],
-) -> List<(Int, Int)?> {
+type Study = dirty | clash | hits(two_signal: Int, three_signal: Int)
+
+// What --mixes finds for each pair, row by row.
+fn model_studies(carriers: [(Int, Int)], guard: Int, first: [Int], second: [Int]) -> List<Study> {
   second.flat_map(f2 => first.map(f1 => {
-    if f1 == f2 or model_margin(carriers, f1, f2) is none { return none }
+    if model_margin(carriers, f1, f2) is none { return Study.dirty }
+    if model_clashes(guard, f1, f2) { return Study.clash }
     (two_signal, three_signal) = model_hits(carriers, guard, f1, f2)
-    some((two_signal.size, three_signal.size))
+    Study.hits(two_signal.size, three_signal.size)
   }))
 }
 
@@ -794,6 +792,43 @@ fn model_mix_listing(
   (rows, lists)
 }
 
+fn candidates_of(band: Band) -> List<Int> {
+  List.filled_by((band.high - band.low) / band.step + 1, i => band.low + i * band.step)
+}
+
+fn check_mixes(carriers: [(Int, Int)], guard: Int, across: Band, down: Band, best_count: Int) {
+  (first, second) = (candidates_of(across), candidates_of(down))
+  verdicts = model_verdicts(carriers, first, second)
+  studies = model_studies(carriers, guard, first, second)
+  is_grey = studies.map(study => study is :clash or (study is :hits(twos, _) and twos > 0))
+  best = model_mix_ranking(carriers, guard, first, second)
+  (listing, lists) = model_mix_listing(carriers, guard, best.first_items(best_count))
+  all_clash = studies.has(:clash) and not studies.any(study => study is :hits(_, _))
+  rows = if all_clash { "Every clean pair clashes.\n" } else { listing }
+
+  var stdout = model_output(verdicts, []).lines()[..6].join("\n")
+  stdout.add("\nClean with a two-signal hit: {is_grey.count(is_hit => is_hit)}\n")
+  stdout.add("Clean with no hit: {studies.count(study => study is :hits(0, 0))}\n\n{rows}")
+
+  var colors = model_colors(verdicts)
+  for at, is_hit in is_grey {
+    if is_hit { colors[at] = model_grey }
+  }
+
+  options = "--first {across} --second {down} --best {best_count}"
+  with_tool(() => {
+    write_site(carriers)
+    expect run_command("site {options} --mixes {guard} --hits -o map.svg")
+      == CommandResult { stdout: stdout + lists }
+    expect run_command("site {options} --mixes {guard} -o map.ppm") == CommandResult { stdout }
+
+    image = read_file_bytes("map.ppm") else panic("it wasn't saved")
+    header = "P6\n{first.size} {second.size}\n255\n"
+    pixels = image.strip_prefix(header) else panic("the header is wrong")
+    expect pixels.chunks(3).map(pixel => codec.hex(pixel)) == colors
+  })
+}
+
 test "with --mixes, the output and the PPM match the model" (
   site: MixingSite,
   guard: Few,
@@ -802,33 +837,17 @@ test "with --mixes, the output and the PPM match the model" (
   runners_up: Few,
 ) with scenarios {
   carriers = site.map(((frequency, width)) => (Int(frequency), Int(width)))
-  verdicts = model_verdicts(carriers, first.list(), second.list())
-  hit_counts = model_hit_counts(carriers, guard, first.list(), second.list())
-  is_grey = hit_counts.map(hits => hits is some((twos, _)) and twos > 0)
-  best = model_mix_ranking(carriers, guard, first.list(), second.list())
-  (rows, lists) = model_mix_listing(carriers, guard, best.first_items(1 + runners_up))
+  check_mixes(carriers, guard, first.band(), second.band(), 1 + runners_up)
+}
 
-  var stdout = model_output(verdicts, []).lines()[..6].join("\n")
-  stdout.add("\nClean with a two-signal hit: {is_grey.count(is_hit => is_hit)}\n")
-  stdout.add("Clean with no hit: {hit_counts.count(hits => hits is some((0, 0)))}\n\n{rows}")
-
-  var colors = model_colors(verdicts)
-  for at, is_hit in is_grey {
-    if is_hit { colors[at] = model_grey }
-  }
-
-  options = "--first {first.band()} --second {second.band()} --best {1 + runners_up}"
-  with_tool(() => {
-    write_site(carriers)
-    expect run_command("site {options} --mixes {guard} --hits -o map.svg")
-      == CommandResult { stdout: stdout + lists }
-    expect run_command("site {options} --mixes {guard} -o map.ppm") == CommandResult { stdout }
-
-    image = read_file_bytes("map.ppm") else panic("it wasn't saved")
-    header = "P6\n{first.list().size} {second.list().size}\n255\n"
-    pixels = image.strip_prefix(header) else panic("the header is wrong")
-    expect pixels.chunks(3).map(pixel => codec.hex(pixel)) == colors
-  })
+test "so do they where one band has the other's harmonics" (
+  site: MixingSite,
+  guard: Few,
+  first: TinyBand,
+  second: TinyBand,
+) with scenarios {
+  carriers = site.map(((frequency, _)) => (Int(frequency), 0))
+  check_mixes(carriers, guard, first.band(), second.band(), 49)
 }
 
 test "the shades stay as they are, even if the widest margin's pair is grey" with scenarios {

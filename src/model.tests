@@ -95,15 +95,28 @@ fn counts(involved: [Int], f1: Int, f2: Int) -> Bool {
   Set.of(involved).size == involved.size and (involved.has(f1) or involved.has(f2))
 }
 
-// The same pairs as `model_ranking`, in the order that they have with mixes.
+pub fn model_clashes(guard: Int, f1: Int, f2: Int) -> Bool {
+  for (sent, received) in [(f1, f2), (f2, f1)] {
+    for times in 1..=5 {
+      if received - guard <= times * sent <= received + guard { return true }
+    }
+  }
+
+  false
+}
+
+// The pairs of `model_ranking` that don't clash, in the order that they have with mixes.
 pub fn model_mix_ranking(
   carriers: [(Int, Int)],
   guard: Int,
   first: [Int],
   second: [Int],
 ) -> List<(Int, Int, Int)> {
+  apart =
+    model_ranking(carriers, first, second).filter(((f1, f2, _)) => not model_clashes(guard, f1, f2))
+
   // The sort is stable, so ties keep the order that they have without mixes.
-  model_ranking(carriers, first, second).sorted_by(((f1, f2, _)) => {
+  apart.sorted_by(((f1, f2, _)) => {
     (two_signal, three_signal) = model_hits(carriers, guard, f1, f2)
     (two_signal.size, three_signal.size)
   })

@@ -79,7 +79,7 @@ pub const grey = Pixel { red: 0x80, green: 0x80, blue: 0x80 }
 pub fn pixel_at(plane: Plane, x: Int, y: Int, widest_margin: Int) -> Pixel {
   require 0 <= y < plane.rows.size, 0 <= x < plane.rows[y].size
   require if plane.rows[y][x] is :clean(margin) { margin <= widest_margin }
-  claim (result == grey) == plane.has_two_signal_hit(x, y)
+  claim (result == grey) == plane.should_be_grey(x, y)
   claim result == grey or result == pixel_for(plane.rows[y][x], widest_margin)
   claim if result == grey { plane.rows[y][x] is :clean(_) }
   claim never panics

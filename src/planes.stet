@@ -47,6 +47,13 @@ pub fn Plane.hit_count(self, f1: Frequency, f2: Frequency) -> HitCount {
   mixes.count_at(@first.index_of(f1), @second.index_of(f2))
 }
 
+// With mixes, whether either frequency or one of its harmonics is within the other's guard.
+pub spec fn Plane.has_clash(self, f1: Int, f2: Int) -> Bool {
+  @mixes is some(mixes) and any times in 1..=5 {
+    (times * f1 - f2).abs() <= mixes.guard or (times * f2 - f1).abs() <= mixes.guard
+  }
+}
+
 // Mixes are only studied for a clean pair of two different candidates.
 pub spec fn Plane.studies(self, f1: Frequency, f2: Frequency) -> Bool {
   @mixes is not none
@@ -188,27 +195,29 @@ pub fn Plane.tally(self) -> Tally {
   tally
 }
 
-// How many studied pairs have a two-signal hit, and how many have no hit of either kind.
-pub data HitTally { two_signal_hit: Int = 0, no_hit: Int = 0 }
+// How many clean pairs clash or have a two-signal hit, and how many others have no hit at all.
+pub data HitTally { grey: Int = 0, no_hit: Int = 0 }
 
-pub spec fn Plane.has_two_signal_hit(self, x: Int, y: Int) -> Bool {
+pub spec fn Plane.should_be_grey(self, x: Int, y: Int) -> Bool {
   0 <= x < @first.count()
     and 0 <= y < @second.count()
-    and @hits_at(x, y) is some(hits)
-    and hits.two_signal > 0
+    and @rows[y][x] is :clean(_)
+    and (@has_clash(@first.at(x), @second.at(y))
+      or (@hits_at(x, y) is some(hits) and hits.two_signal > 0))
 }
 
 spec fn Plane.has_no_hit(self, x: Int, y: Int) -> Bool {
   0 <= x < @first.count()
     and 0 <= y < @second.count()
+    and not @has_clash(@first.at(x), @second.at(y))
     and @hits_at(x, y) is some(hits)
     and hits.two_signal == 0
     and hits.three_signal == 0
 }
 
 // Those numbers, for the rows above this one.
-pub spec fn Plane.two_signal_hit_count(self, end: Int) -> Int {
-  range_list(0, end).sum(y => range_list(0, @first.count()).count(x => @has_two_signal_hit(x, y)))
+pub spec fn Plane.grey_count(self, end: Int) -> Int {
+  range_list(0, end).sum(y => range_list(0, @first.count()).count(x => @should_be_grey(x, y)))
 }
 
 pub spec fn Plane.no_hit_count(self, end: Int) -> Int {
@@ -216,21 +225,21 @@ pub spec fn Plane.no_hit_count(self, end: Int) -> Int {
 }
 
 pub fn Plane.hit_tally(self) -> HitTally {
-  claim result.two_signal_hit == @two_signal_hit_count(@rows.size)
+  claim result.grey == @grey_count(@rows.size)
   claim result.no_hit == @no_hit_count(@rows.size)
 
   var tally = HitTally {}
   for y, row in @rows {
-    invariant tally.two_signal_hit == @two_signal_hit_count(y) and tally.no_hit == @no_hit_count(y)
+    invariant tally.grey == @grey_count(y) and tally.no_hit == @no_hit_count(y)
 
     for x in 0..row.size {
-      invariant tally.two_signal_hit
-        == @two_signal_hit_count(y) + range_list(0, x).count(left => @has_two_signal_hit(left, y))
+      invariant tally.grey
+        == @grey_count(y) + range_list(0, x).count(left => @should_be_grey(left, y))
       invariant tally.no_hit
         == @no_hit_count(y) + range_list(0, x).count(left => @has_no_hit(left, y))
 
       hits = @hits_at(x, y) else continue
-      if hits.two_signal > 0 { tally.two_signal_hit += 1 }
+      if hits.two_signal > 0 { tally.grey += 1 }
       if hits == HitCount {} { tally.no_hit += 1 }
     }
   }

@@ -12,12 +12,14 @@ fn is_listable(plane: Plane, f1: Frequency, f2: Frequency) -> Bool {
   f1 < f2 or (f1 > f2 and not has_mirror)
 }
 
-// A clean pair of two different candidates, with its true margin. The claims describe the list by
-// this, and not by `is_listable`, so that they'd notice if that left out too much.
+// A clean pair of two different candidates that don't clash, with its true margin. The claims
+// describe the list by this, and not by `is_listable`, so that they'd notice if that left out too
+// much.
 spec fn is_sound(plane: Plane, pair: Pair) -> Bool {
   plane.first.has(pair.f1)
     and plane.second.has(pair.f2)
     and pair.f1 != pair.f2
+    and not plane.has_clash(pair.f1, pair.f2)
     and is_right(:clean(pair.margin), plane.site.carriers, pair.f1, pair.f2)
 }
 

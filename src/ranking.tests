@@ -46,6 +46,18 @@ test "with mixes, the fewest hits come first, whatever their margin" {
   expect best_pairs(Plane(site, first, second, 0), 1) == [Pair { f1: 1150, f2: 5000, margin: 45 }]
 }
 
+test "a clash reaches the guard's edges, for each harmonic up to the fifth" {
+  times = each(1..=6)
+  off = each(-13, -12, 12, 13)
+  low = Band { low: 100_000, high: 100_000, step: 1 }
+  high = Band { low: times * 100_000 + off, high: times * 100_000 + off, step: 1 }
+  (first, second) = each((low, high), (high, low))
+  site = Site([Carrier { frequency: 152_480, guard: 50 }])
+  expect best_pairs(Plane(site, first, second), 1).size == 1
+  expect best_pairs(Plane(site, first, second, 12), 1).is_empty()
+    == (times <= 5 and off.abs() == 12)
+}
+
 test "with mixes, it matches the model too" (
   site: MixingSite,
   guard: Few,

@@ -36,14 +36,14 @@ pub fn hit_summary(plane: Plane) -> Text {
     result == ""
   } else {
     result
-      == "Clean with a two-signal hit: {plane.two_signal_hit_count(plane.rows.size)}\n"
+      == "Clean with a two-signal hit: {plane.grey_count(plane.rows.size)}\n"
         + "Clean with no hit: {plane.no_hit_count(plane.rows.size)}\n"
   }
 
   if plane.mixes is none { return "" }
 
   tally = plane.hit_tally()
-  "Clean with a two-signal hit: {tally.two_signal_hit}\nClean with no hit: {tally.no_hit}\n"
+  "Clean with a two-signal hit: {tally.grey}\nClean with no hit: {tally.no_hit}\n"
 }
 
 pub fn best_table(plane: Plane, best: [Pair]) -> Text {

@@ -390,6 +390,7 @@ test "the legend gives the guard, and the grey with its number of cells" (
   expect label.text == "Two-signal hit: {pairs_of(count)}"
   swatches = page.all("rect").filter(rect => is_key_for(rect.place(), label))
   expect swatches.map(swatch => swatch.attribute("fill")) == ["#{model_grey}"]
+  expect 0 < page.text("Grey includes clashes").place().y - label.place().y <= 18
   expect page.text("Mix guard:").text == "Mix guard: {guard} kHz"
 }
 
