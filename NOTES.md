@@ -12,11 +12,11 @@
 3. A dirty pair's order is the smallest order among its offending products.
 4. A clean pair's margin is exactly how far its nearest product is from a guard.
 5. Every pair that's listed as best is clean, and none that comes before it is passed over. The
-   widest margin comes first. With `--mixes`, the fewest two-signal hits come first, then the fewest
-   three-signal hits, and then the widest margin.
+   widest margin comes first. With `--mixes`, just the pairs that clash are left out. The fewest
+   two-signal hits come first, then the fewest three-signal hits, and then the widest margin.
 6. Each pixel shows the verdict of its own pair, with the first frequency across and the second
-   down, and a dirty pixel never has a clean pixel's colour. With `--mixes`, just the pairs with a
-   two-signal hit are grey, and every other pixel keeps its colour.
+   down, and a dirty pixel never has a clean pixel's colour. With `--mixes`, just the clean pairs
+   that clash or have a two-signal hit are grey, and every other pixel keeps its colour.
 7. No carrier is left out: a line that can't be understood stops the run.
 8. A plane within the limit of `--max-pairs` is never refused for its size, and one beyond it is
    always refused, with nothing saved.
@@ -24,15 +24,17 @@
    limit is.
 10. Every mark on the plane stands on one of the first ten listed pairs, and each of those has its
     mark.
-11. With `--mixes`, a pair's numbers of hits are exact: none is missed, and none is counted twice.
-    They're the same for (a, b) as for (b, a), and they agree with `--hits` and with the grey.
+11. With `--mixes`, a pair's numbers of hits are exact, sums included: none is missed, and none is
+    counted twice. They're the same for (a, b) as for (b, a), and they agree with `--hits` and with
+    the grey.
 12. `--mixes` never changes a pair's verdict or margin. Without it, no mix is worked out, and a run
     prints and saves nothing about them.
 13. Naming a carrier changes no verdict, margin, hit, order or picture. Names are only shown in the
     lines of `--hits`.
 14. Each name in `--hits` belongs to the frequency that it follows, and none of that frequency's
     names is missing.
-15. A list that was accepted before there were names prints and saves just what it did then.
+15. Without `--mixes`, a list that was accepted before there were names prints and saves just what
+    it did then.
 16. Two carriers' lines that run together, with no comment between, never pass as one named carrier.
 
 ## Other rules
@@ -40,10 +42,10 @@
   10 is hit by anything from 990 to 1010.
 - "Clean" means what SPEC.md says. Mixes with existing carriers don't change it, and nor do the new
   pair's spacing and their harmonics on each other.
-- Two equal frequencies may be clean, but are never listed. `--mixes` doesn't study them, so they're
-  in neither of its two counts, and are never grey.
+- Two equal frequencies may be clean, but are never listed, even without `--mixes`.
 - With `--mixes`, the chart's legend gives the grey with its count, GUARD, and the best pair's two
-  numbers of hits. Its count of clean pairs includes the grey ones.
+  numbers of hits. It says that grey includes clashes. Its count of clean pairs includes the grey
+  ones.
 - `--hits` without `--mixes` is bad input, and the message names `--mixes`.
 - A plane's size is its first candidates times its second candidates. One that's beyond the limit is
   refused before any pair is judged, with exit code 2, nothing on standard output, and one line on

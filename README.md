@@ -9,9 +9,10 @@ pairs go from dark blue to white as the margin grows. Dirty ones show the lowest
 from yellow for the first through orange and red to plum for the fifth.
 
 Clean means no more than that. It doesn't cover mixes of a new transmitter with an existing carrier,
-or what the two new ones do to each other through their spacing or their harmonics. `--mixes` ranks
-the clean pairs by their third-order mixes with the existing carriers. **Mixes of other orders with
-existing carriers still aren't covered.**
+or what the two new ones do to each other through their spacing or their harmonics. `--mixes` leaves
+out the pairs that are on each other, and ranks the rest by their third-order mixes with the existing
+carriers, both differences and sums. **Mixes of other orders with existing carriers still aren't
+covered, and nor is an existing carrier or its harmonic that falls in a new frequency's guard.**
 
 ## Running it
 
@@ -65,8 +66,12 @@ exits with 102, unless the system kills it first.
 
 ## Mixes with the existing carriers
 
-`--mixes GUARD` counts the **hits** of each clean pair of two different frequencies. GUARD is the
-guard on each side of both new frequencies, in whole kHz from 0 to 10^18.
+With `--mixes GUARD`, both new frequencies have a guard of GUARD on each side, in whole kHz from 0 to
+10^18. A clean pair **clashes** if either frequency, times 1 to 5, is within the other's guard, edges
+included. So two equal frequencies always clash. Such a pair stays clean, but is never listed. If
+there are clean pairs and they all clash, the last line is `Every clean pair clashes.`
+
+The other clean pairs are ranked by their **hits**.
 
 - The transmitters are f1, f2 and the existing carriers. Lines with the same frequency are one
   transmitter, with the widest of their guards.
@@ -79,7 +84,7 @@ guard on each side of both new frequencies, in whole kHz from 0 to 10^18.
 
 With `--mixes 12`, the example above goes on like this after its six counts:
 
-    Clean with a two-signal hit: 28951
+    Clean with a two-signal hit: 28985
     Clean with no hit: 0
 
     Best  f1 kHz  f2 kHz  Margin kHz  Two-signal  Three-signal
@@ -87,10 +92,12 @@ With `--mixes 12`, the example above goes on like this after its six counts:
        2  152200  160500         230           0             1
        3  152200  160525         230           0             1
 
-Like the six, those two count places in the plane, so a pair may count both ways round. The fewest
-two-signal hits come first, since those need only two transmitters on the air. Then come the fewest
-three-signal hits, and then the widest margin. In the picture, a pair with a two-signal hit is grey,
-and every other keeps its colour, even if it has three-signal hits.
+Like the six, those two count places in the plane, so a pair may count both ways round. A pair that
+clashes always counts in the first, and never in the second. The pairs in that first count are grey
+in the picture, and every other keeps its colour, even if it has three-signal hits.
+
+The fewest two-signal hits come first, since those need only two transmitters on the air. Then come
+the fewest three-signal hits, and then the widest margin.
 
 `--hits` needs `--mixes`, and says after the table what each listed pair's hits are, or `none`:
 
@@ -155,23 +162,24 @@ order, and those add up to all its pairs.
   nothing else.
 - Those mixes are all the third-order products of two or three transmitters, whatever their signs.
 - Its two numbers of hits are the numbers in that list, and are the same for (a, b) as for (b, a).
-- The two extra lines of counts give the clean pairs of two different frequencies that have a
-  two-signal hit, and those that have no hit.
+- The two extra lines of counts give the clean pairs that clash or have a two-signal hit, and the
+  other clean pairs that have no hit.
 - `--mixes` changes no verdict or margin.
 
 **The best pairs.**
 - Each is clean, comes from the two bands, and has two different frequencies and its exact margin.
+  With `--mixes`, none clashes.
 - The widest margin comes first. Ties go to the lower f1, and then to the lower f2. With `--mixes`,
   the fewest two-signal hits and then the fewest three-signal hits come before those.
 - No pair is listed twice, either way round. The higher frequency only comes first if the bands
   don't have that pair the other way round.
 - No better pair is passed over. A clean pair of two different candidates is listed, one way round
-  or the other, unless the list is full of pairs that come before it.
+  or the other, unless it clashes or the list is full of pairs that come before it.
 
 **The picture.**
 - A PPM has the right header and size. Each pixel has the colour of its own pair's verdict, with the
   first frequency across and the second down. But with `--mixes`, a pixel is grey exactly when its
-  pair is clean, has two different frequencies and has a two-signal hit.
+  pair is clean, and clashes or has a two-signal hit.
 - In a PPM, a dirty pair never has a clean pair's colour, each order has its own, and a wider margin
   never has a darker shade. This rests on tables of colours, which are checked whenever the program
   is built.
@@ -182,8 +190,8 @@ order, and those add up to all its pairs.
 
 - Reading the options and the file, passing them on to the proved parts, and saving and printing
   what those make. Whole runs are compared with a slow model of the spec, on generated sites.
-- The table of best pairs, the lines of `--hits`, the exit codes and the messages, including a bad
-  line's number.
+- The table of best pairs or the line in its place, the lines of `--hits`, the exit codes and the
+  messages, including a bad line's number.
 - That the rule for names refuses any carriers' lines that run together with no comment between, and
   any frequency or guard that a space splits.
 - Making a line's words into a name, the order of a frequency's names, and how `--hits` shows them.

@@ -113,7 +113,7 @@ fn run(options: Options) {
   }
 
   counts = report.summary(plane, tally) + report.hit_summary(plane)
-  text = "{counts}\n{report.best_table(plane, best)}"
+  text = "{counts}\n{report.best_table(plane, tally, best)}"
   io.with_stdout(add => {
     add(text)
     if options.hits and plane.mixes is not none {

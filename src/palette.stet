@@ -75,7 +75,8 @@ pub fn pixel_for(verdict: Verdict, widest_margin: Int) -> Pixel {
 // It's neither warm nor cool, and far from both ends of the scale.
 pub const grey = Pixel { red: 0x80, green: 0x80, blue: 0x80 }
 
-// A pair with a two-signal hit is grey, and any other has its verdict's colour.
+// A clean pair that clashes or has a two-signal hit is grey, and any other has its verdict's
+// colour.
 pub fn pixel_at(plane: Plane, x: Int, y: Int, widest_margin: Int) -> Pixel {
   require 0 <= y < plane.rows.size, 0 <= x < plane.rows[y].size
   require if plane.rows[y][x] is :clean(margin) { margin <= widest_margin }
@@ -84,7 +85,7 @@ pub fn pixel_at(plane: Plane, x: Int, y: Int, widest_margin: Int) -> Pixel {
   claim if result == grey { plane.rows[y][x] is :clean(_) }
   claim never panics
 
-  if plane.hits_at(x, y) is some(hits) and hits.two_signal > 0 { return grey }
+  if plane.is_grey(x, y) { return grey }
   pixel_for(plane.rows[y][x], widest_margin)
 }
 

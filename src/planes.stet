@@ -54,6 +54,21 @@ pub spec fn Plane.has_clash(self, f1: Int, f2: Int) -> Bool {
   }
 }
 
+pub fn Plane.clashes(self, f1: Frequency, f2: Frequency) -> Bool {
+  claim result == @has_clash(f1, f2)
+  claim never panics
+
+  mixes = @mixes else return false
+
+  // The higher frequency's harmonics only get farther from the lower one.
+  (low, high) = (min(f1, f2), max(f1, f2))
+  for times in 1..=5 {
+    if (times * low - high).abs() <= mixes.guard { return true }
+  }
+
+  false
+}
+
 // Mixes are only studied for a clean pair of two different candidates.
 pub spec fn Plane.studies(self, f1: Frequency, f2: Frequency) -> Bool {
   @mixes is not none
@@ -206,6 +221,16 @@ pub spec fn Plane.should_be_grey(self, x: Int, y: Int) -> Bool {
       or (@hits_at(x, y) is some(hits) and hits.two_signal > 0))
 }
 
+pub fn Plane.is_grey(self, x: Int, y: Int) -> Bool {
+  require 0 <= x < @first.count(), 0 <= y < @second.count()
+  claim result == @should_be_grey(x, y)
+  claim never panics
+
+  if @mixes is none or @rows[y][x] is :dirty(_) { return false }
+  if @clashes(@first.at(x), @second.at(y)) { return true }
+  @hits_at(x, y) is some(hits) and hits.two_signal > 0
+}
+
 spec fn Plane.has_no_hit(self, x: Int, y: Int) -> Bool {
   0 <= x < @first.count()
     and 0 <= y < @second.count()
@@ -238,9 +263,11 @@ pub fn Plane.hit_tally(self) -> HitTally {
       invariant tally.no_hit
         == @no_hit_count(y) + range_list(0, x).count(left => @has_no_hit(left, y))
 
-      hits = @hits_at(x, y) else continue
-      if hits.two_signal > 0 { tally.grey += 1 }
-      if hits == HitCount {} { tally.no_hit += 1 }
+      if @is_grey(x, y) {
+        tally.grey += 1
+      } else if @hits_at(x, y) == HitCount {} {
+        tally.no_hit += 1
+      }
     }
   }
 

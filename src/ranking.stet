@@ -5,11 +5,11 @@ import ./verdicts { Margin, interferes, is_right, one_verdict_is_right }
 
 pub data Pair { f1: Frequency, f2: Frequency, margin: Margin }
 
-// Two transmitters can't share a frequency. And where the bands overlap so that the plane has a
-// pair both ways round, it's listed once, with its lower frequency first.
+// Two transmitters can't share a frequency, or clash. And where the bands overlap so that the plane
+// has a pair both ways round, it's listed once, with its lower frequency first.
 fn is_listable(plane: Plane, f1: Frequency, f2: Frequency) -> Bool {
   has_mirror = plane.first.has(f2) and plane.second.has(f1)
-  f1 < f2 or (f1 > f2 and not has_mirror)
+  (f1 < f2 or (f1 > f2 and not has_mirror)) and not plane.clashes(f1, f2)
 }
 
 // A clean pair of two different candidates that don't clash, with its true margin. The claims

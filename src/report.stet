@@ -46,8 +46,11 @@ pub fn hit_summary(plane: Plane) -> Text {
   "Clean with a two-signal hit: {tally.grey}\nClean with no hit: {tally.no_hit}\n"
 }
 
-pub fn best_table(plane: Plane, best: [Pair]) -> Text {
-  if best.is_empty() { return "No pair of two different frequencies is clean.\n" }
+pub fn best_table(plane: Plane, tally: Tally, best: [Pair]) -> Text {
+  if best.is_empty() {
+    if plane.mixes is not none and tally.clean > 0 { return "Every clean pair clashes.\n" }
+    return "No pair of two different frequencies is clean.\n"
+  }
 
   var rows: List<List<Text>> = [["Best", "f1 kHz", "f2 kHz", "Margin kHz"]]
   if plane.mixes is not none { rows[0].append(["Two-signal", "Three-signal"]) }

@@ -138,6 +138,7 @@ fn lower_legend(plane: Plane, tally: Tally, best: [Pair]) -> Html {
     <text y="110">Mix guard: {mixes.guard} kHz</text>
     <rect y="122" width="18" height="18" fill="{grey.css()}"/>
     <text x="28" y="136">Two-signal hit: {pairs_text(plane.hit_tally().grey)}</text>
+    <text x="28" y="154">Grey includes clashes</text>
     <g transform="translate(0 52)">{rest}</g>
     """
 }

@@ -396,10 +396,13 @@ test "the legend gives the guard, and the grey with its number of cells" (
 
 test "with mixes, the legend fits on the shortest page, and its lines don't overlap" {
   site = Site([Carrier { frequency: 1000, guard: 2 }, Carrier { frequency: 1100, guard: 2 }])
-  page = page_of(Plane(site, band_of(5000, 1, 2), band_of(17_000, 1, 481), max_khz))
+
+  // With the widest guard of all, every pair clashes, so the legend has no best pair.
+  guard = each(max_khz - 1000, max_khz)
+  page = page_of(Plane(site, band_of(1, 1, 2), band_of(max_khz - 480, 1, 481), guard))
   root = page.elements[0]
   lines = page.all("text").filter(text => text.place().x > page.bottom_right.x)
-  expect page.text("The next").text == "The next 9"
+  expect lines.any(line => line.text == "The next 9") == (guard < max_khz)
 
   for i, line in lines {
     expect line.place().y + 13 < root.number("height")

@@ -14,7 +14,7 @@ map() {
   awk '
     $1 ~ /^[0-9]+$/ && NF == 6 { twos[$1] = $5; threes[$1] = $6 }
     /^Hits of/ { pair++ }
-    /^2\*/ { twos[pair]-- }
+    /^2\*/ { twos[pair]--; next }
     / \+ / { threes[pair]-- }
     END {
       if (pair != 10) { print "only " pair + 0 " pairs were listed"; exit 1 }
