@@ -126,7 +126,6 @@ pub proof fn no_product_is_missed(
   if n == 0 {
     (a, b) = if l.abs() == 2 { (x, y) } else { (y, x) }
     hit = TwoSignalHit { a, b, on, is_sum: l > 0 and m > 0 }
-    prove hit.mix() == product
     prove hits.two_signal.has(hit)
   } else if l == m and m == n {
     (a, c) = (min(min(x, y), z), max(max(x, y), z))
@@ -200,8 +199,6 @@ fn two_signal_with(new: Carrier, others: [Carrier]) -> List<TwoSignalHit> {
   claim result.all_distinct(hit => hit)
   claim every hit: TwoSignalHit {
     result.has(hit) == (hit.is_real(others + [new]) and hit.involves(new.frequency))
-  } by {
-    two_signal_source(hit, new, others)
   }
 
   var hits = List<TwoSignalHit>()

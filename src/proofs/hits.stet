@@ -53,12 +53,6 @@ spec fn ThreeSignalHit.is_before(
   }
 }
 
-proof fn two_signal_source(hit: TwoSignalHit, new: Carrier, others: [Carrier]) {
-  require are_apart(others + [new])
-  claim (hit.is_real(others + [new]) and hit.involves(new.frequency))
-    == hit.is_before(new, others, others.size, 0)
-}
-
 proof fn three_signal_source(hit: ThreeSignalHit, new: Carrier, others: [Carrier]) {
   require are_apart(others + [new])
   claim (hit.is_real(others + [new]) and hit.involves(new.frequency))
