@@ -30,3 +30,8 @@ map 150001:150001:1 1:1000000:1
 head -n 8 out > tall
 map 1:1000000:1 150001:150001:1
 head -n 8 out | cmp - tall
+
+# Sums only land on a site whose carriers are spread widely.
+awk 'BEGIN { for (i = 1; i <= 100; i++) print 1000 + (i * i * 7919) % 499979, 20 }' > site
+map 150000:150999:1 160000:160999:1
+grep -q ' + [0-9]* gives ' out
