@@ -4,6 +4,9 @@
 - Should `-0` count as a number in a name? The ticket's numbers have no minus, but a guard of 0 may
   be written `-0`, so `152480 50 paging153890 -0 fire` would pass as one carrier, against rule 16.
   So today `-0`, `-00` and so on are numbers, and no other word with a minus is.
+- Should `--mixes` keep existing carriers and their harmonics out of the new frequencies' guards?
+  That's neither a mix nor a clash, so today it doesn't. Against `152480 5` with `--mixes 12`, 152490
+  can be listed with hits of `none`, and so can 304960, which is that carrier's second harmonic.
 
 ## Rules that must always hold
 1. A pair is clean exactly when no product m·f1 + n·f2, with |m| + |n| from 1 to 5, falls within

@@ -10,9 +10,9 @@ from yellow for the first through orange and red to plum for the fifth.
 
 Clean means no more than that. It doesn't cover mixes of a new transmitter with an existing carrier,
 or what the two new ones do to each other through their spacing or their harmonics. `--mixes` leaves
-out the pairs that are on each other, and ranks the rest by their third-order mixes with the existing
-carriers, both differences and sums. **Mixes of other orders with existing carriers still aren't
-covered, and nor is an existing carrier or its harmonic that falls in a new frequency's guard.**
+out the pairs that are on each other, and ranks the rest by their third-order mixes with the
+existing carriers, both differences and sums. **Mixes of other orders with existing carriers still
+aren't covered, and nor is an existing carrier or its harmonic in a new frequency's guard.**
 
 ## Running it
 
@@ -38,14 +38,15 @@ That prints:
   was cut short can't be told from a whole one**. One that stops at `153890 2` has a narrower guard.
 - A **name** may follow the guard, as in `153890 25 fire & rescue  # since March`. It's one or more
   words in any alphabet, and runs to the comment or the line's end. Blanks around it are dropped,
-  and those between its words become one space. A comment is never a name. Only `--hits` shows names.
+  and those between its words become one space. A comment is never a name. Only `--hits` shows
+  names.
 - A line is refused if its name looks like a slip. That's so if the name has a NUL character, if its
   first word is `Hz`, `MHz` or `GHz` in any capitals, or if a number in it follows a word that ends
-  in a digit, as the guard does. A number is a word that has a digit, and nothing but digits, points,
-  commas and `+`. So is `-0`, since a guard can be written that way. `channel 16` and `2m repeater`
-  are names, but `911` isn't, and `153 890 25 fire` and `152480 50 paging153890 25 fire` are refused.
-  Comments aren't checked like this, so **a comment on an unended line can still swallow a carrier**
-  when you join two lists.
+  in a digit, as the guard does. A number is a word that has a digit, and nothing but digits,
+  points, commas and `+`. So is `-0`, since a guard can be written that way. `channel 16` and
+  `2m repeater` are names, but `911` isn't, and the lines `153 890 25 fire` and
+  `152480 50 paging153890 25 fire` are refused. Comments aren't checked like this, so **a comment on
+  an unended line can still swallow a carrier** when you join two lists.
 - `--first` and `--second` are the candidate bands, as `LOW:HIGH:STEP`.
 - `-o` names the picture. A `.svg` is a chart with axes and a legend. It marks the first ten listed
   pairs, with a ring for the first and dots for the rest, and a mark can cover the cells next to it.
@@ -66,10 +67,10 @@ exits with 102, unless the system kills it first.
 
 ## Mixes with the existing carriers
 
-With `--mixes GUARD`, both new frequencies have a guard of GUARD on each side, in whole kHz from 0 to
-10^18. A clean pair **clashes** if either frequency, times 1 to 5, is within the other's guard, edges
-included. So two equal frequencies always clash. Such a pair stays clean, but is never listed. If
-there are clean pairs and they all clash, the last line is `Every clean pair clashes.`
+With `--mixes GUARD`, both new frequencies have a guard of GUARD on each side, in whole kHz from 0
+to 10^18. A clean pair **clashes** if either frequency, times 1 to 5, is within the other's guard,
+edges included. So two equal frequencies always clash. Such a pair stays clean, but is never listed.
+If there are clean pairs and they all clash, the last line is `Every clean pair clashes.`
 
 The other clean pairs are ranked by their **hits**.
 
@@ -115,10 +116,10 @@ frequency, each of their different names is shown once, in the list's order, as 
 
 **The cost grows with the cube of the number of carriers,** however small the plane is, and
 `--max-pairs` doesn't limit that. A million pairs take about a second and 140 to 170 MB against 100
-carriers, 3 seconds against 300, and 35 seconds against 1000. At that rate, 10,000 would take hours.
-At the limit, 5000 by 5000 against 100 carriers takes about 22 seconds and 3.4 GB, and 1 by 25000000
-needs 4.2 GB. For each listed pair, `--hits` adds about 15 ms against 100 carriers, and 14 seconds
-against 1000, where it can print 20 MB.
+carriers, 3 seconds against 300, and 33 seconds against 1000. At that rate, 10,000 would take hours.
+At the limit, 5000 by 5000 against 100 carriers takes about 20 seconds and 3.4 GB, and 1 by 25000000
+needs 4.2 GB. For each listed pair, `--hits` adds about 15 ms against 100 carriers. Against 1000, it
+adds 13 to 20 seconds, and can print over 100 MB if they're crowded and their guards are wide.
 
 ## What's proved
 
