@@ -1,4 +1,3 @@
-import arrays
 import ./samples { Name }
 
 const two_carriers: List<Carrier> = [
@@ -214,9 +213,9 @@ fn Spelling.content(self) -> Text {
   // The only number that can have a minus is a guard of 0.
   sign = if @prefixes.0 is :minus { "" } else { @prefixes.0.chars }
   guard = if @prefixes.1 is :minus { 0 } else { @carrier.guard }
-  [start, middle, after, end] = arrays.map(@gaps, gap => gap.chars)
-  name = if @name is :unnamed { "" } else { "{after} {@name.words}" }
-  "{start}{sign}{@carrier.frequency}{middle} {@prefixes.1.chars}{guard}{name}{end}"
+  [start, middle, after, end] = @gaps
+  name = if @name is :unnamed { "" } else { "{after.chars} {@name.words}" }
+  "{start.chars}{sign}{@carrier.frequency}{middle.chars} {@prefixes.1.chars}{guard}{name}{end.chars}"
 }
 
 // The number of the line that's refused, if one is.
