@@ -1,6 +1,6 @@
 import ./model { model_hits }
-import ./samples { Tiny, TinyGuard, TinySite }
-import ./site { Guard, Site, max_khz }
+import ./samples { Tiny, TinyGuard, TinySite, numbers_of, site_of }
+import ./site { Guard, max_khz }
 
 fn signed(khz: Int, is_sum: Bool) -> Int {
   if is_sum { khz } else { -khz }
@@ -13,7 +13,7 @@ fn listed(
   f1: Frequency,
   f2: Frequency,
 ) -> (List<List<Int>>, List<List<Int>>) {
-  site = Site(carriers.map(((frequency, width)) => Carrier { frequency, guard: width }))
+  site = site_of(carriers)
   first = Carrier { frequency: f1, guard }
   hits = list_hits(site.transmitters(), first, Carrier { frequency: f2, guard })
   var two_signal = List<List<Int>>(), three_signal = List<List<Int>>()
@@ -65,7 +65,7 @@ test "the largest numbers are exact" {
 }
 
 test "matches the model, either way round" (site: TinySite, guard: TinyGuard, f1: Tiny, f2: Tiny) {
-  carriers = site.map(((frequency, width)) => (Int(frequency), Int(width)))
+  carriers = numbers_of(site)
 
   // A pair that's studied has two frequencies of its own.
   if f1 == f2 or carriers.any(((frequency, _)) => frequency == f1 or frequency == f2) { return }

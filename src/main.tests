@@ -2,11 +2,11 @@
 import codec
 import server/scenarios { CommandResult, read_file, read_file_bytes, run_command, write_file }
 import ./model {
-  model_clashes, model_grey, model_hits, model_label, model_margin, model_mix_ranking,
-  model_ranking, model_tints, model_verdict,
+  model_candidates, model_clashes, model_grey, model_hits, model_label, model_margin,
+  model_mix_ranking, model_pairs, model_ranking, model_tints, model_verdict,
 }
 import ./palette { shade }
-import ./samples { Few, FewCarriers, MixingSite, Name, SmallBand, TinyBand }
+import ./samples { Few, FewCarriers, MixingSite, Name, SmallBand, TinyBand, numbers_of }
 
 const band_options = "--first 1000:1020:10 --second 1020:1030:10"
 const three_carriers = "152480 50\n153890 25\n155340 25\n"
@@ -293,12 +293,12 @@ test "the limit refuses a larger plane, and changes nothing else" (
   format: Format,
   spare: Few,
 ) with scenarios {
-  (width, height) = (first.list().size, second.list().size)
+  (width, height) = (first.steps + 1, second.steps + 1)
   name = "map.{format.name}"
   command = "site --first {first.band()} --second {second.band()} -o {name}"
 
   with_tool(() => {
-    write_site(site.map(carrier => carrier.numbers()))
+    write_site(numbers_of(site))
     usual = run_command(command)
     picture = read_file_bytes(name) else panic("it wasn't saved")
     expect usual.exit_code == 0
@@ -317,8 +317,8 @@ test "the limit refuses a larger plane, and changes nothing else" (
 }
 
 // Each pair's verdict, row by row.
-fn model_verdicts(carriers: [(Int, Int)], first: [Int], second: [Int]) -> List<Text> {
-  second.flat_map(f2 => first.map(f1 => model_verdict(carriers, f1, f2)))
+fn model_verdicts(carriers: [(Int, Int)], first: Band, second: Band) -> List<Text> {
+  model_pairs(first, second).map(((f1, f2)) => model_verdict(carriers, f1, f2))
 }
 
 fn model_output(verdicts: [Text], best: [(Int, Int, Int)]) -> Text {
@@ -358,9 +358,9 @@ test "the output and the PPM match the model" (
   second: SmallBand,
   runners_up: Few,
 ) with scenarios {
-  carriers = site.map(carrier => carrier.numbers())
-  verdicts = model_verdicts(carriers, first.list(), second.list())
-  best = model_ranking(carriers, first.list(), second.list())
+  carriers = numbers_of(site)
+  verdicts = model_verdicts(carriers, first.band(), second.band())
+  best = model_ranking(carriers, first.band(), second.band())
   options = "--first {first.band()} --second {second.band()} --best {1 + runners_up}"
 
   with_tool(() => {
@@ -369,7 +369,7 @@ test "the output and the PPM match the model" (
       == CommandResult { stdout: model_output(verdicts, best.first_items(1 + runners_up)) }
 
     image = read_file_bytes("map.ppm") else panic("it wasn't saved")
-    header = "P6\n{first.list().size} {second.list().size}\n255\n"
+    header = "P6\n{first.steps + 1} {second.steps + 1}\n255\n"
     pixels = image.strip_prefix(header) else panic("the header is wrong")
     expect pixels.chunks(3).map(pixel => codec.hex(pixel)) == model_colors(verdicts)
   })
@@ -745,13 +745,13 @@ test "--help describes --mixes and --hits" with scenarios {
 type Study = dirty | clash | hits(two_signal: Int, three_signal: Int)
 
 // What --mixes finds for each pair, row by row.
-fn model_studies(carriers: [(Int, Int)], guard: Int, first: [Int], second: [Int]) -> List<Study> {
-  second.flat_map(f2 => first.map(f1 => {
+fn model_studies(carriers: [(Int, Int)], guard: Int, first: Band, second: Band) -> List<Study> {
+  model_pairs(first, second).map(((f1, f2)) => {
     if model_margin(carriers, f1, f2) is none { return Study.dirty }
     if model_clashes(guard, f1, f2) { return Study.clash }
     (two_signal, three_signal) = model_hits(carriers, guard, f1, f2)
     Study.hits(two_signal.size, three_signal.size)
-  }))
+  })
 }
 
 // The table and the lists of hits.
@@ -792,12 +792,7 @@ fn model_mix_listing(
   (rows, lists)
 }
 
-fn candidates_of(band: Band) -> List<Int> {
-  List.filled_by((band.high - band.low) / band.step + 1, i => band.low + i * band.step)
-}
-
-fn check_mixes(carriers: [(Int, Int)], guard: Int, across: Band, down: Band, best_count: Int) {
-  (first, second) = (candidates_of(across), candidates_of(down))
+fn check_mixes(carriers: [(Int, Int)], guard: Int, first: Band, second: Band, best_count: Int) {
   verdicts = model_verdicts(carriers, first, second)
   studies = model_studies(carriers, guard, first, second)
   is_grey = studies.map(study => study is :clash or (study is :hits(twos, _) and twos > 0))
@@ -815,7 +810,7 @@ fn check_mixes(carriers: [(Int, Int)], guard: Int, across: Band, down: Band, bes
     if is_hit { colors[at] = model_grey }
   }
 
-  options = "--first {across} --second {down} --best {best_count}"
+  options = "--first {first} --second {second} --best {best_count}"
   with_tool(() => {
     write_site(carriers)
     expect run_command("site {options} --mixes {guard} --hits -o map.svg")
@@ -823,7 +818,7 @@ fn check_mixes(carriers: [(Int, Int)], guard: Int, across: Band, down: Band, bes
     expect run_command("site {options} --mixes {guard} -o map.ppm") == CommandResult { stdout }
 
     image = read_file_bytes("map.ppm") else panic("it wasn't saved")
-    header = "P6\n{first.size} {second.size}\n255\n"
+    header = "P6\n{model_candidates(first).size} {model_candidates(second).size}\n255\n"
     pixels = image.strip_prefix(header) else panic("the header is wrong")
     expect pixels.chunks(3).map(pixel => codec.hex(pixel)) == colors
   })
@@ -836,8 +831,7 @@ test "with --mixes, the output and the PPM match the model" (
   second: SmallBand,
   runners_up: Few,
 ) with scenarios {
-  carriers = site.map(((frequency, width)) => (Int(frequency), Int(width)))
-  check_mixes(carriers, guard, first.band(), second.band(), 1 + runners_up)
+  check_mixes(numbers_of(site), guard, first.band(), second.band(), 1 + runners_up)
 }
 
 test "so do they where one band has the other's harmonics" (
@@ -846,7 +840,7 @@ test "so do they where one band has the other's harmonics" (
   first: TinyBand,
   second: TinyBand,
 ) with scenarios {
-  carriers = site.map(((frequency, _)) => (Int(frequency), 0))
+  carriers = numbers_of(site).map(((frequency, _)) => (frequency, 0))
   check_mixes(carriers, guard, first.band(), second.band(), 49)
 }
 
@@ -1097,11 +1091,12 @@ test "names change just the lines of --hits, and those match the model" (
   format: Format,
 ) with scenarios {
   // The named lines repeat the site's frequencies, with guards of their own.
-  lines = repeats.map(((at, width, name)) => (Int(site[at % site.size].0), Int(width), name))
-    + site.map(((frequency, width)) => (Int(frequency), Int(width), Name.unnamed))
+  drawn = numbers_of(site)
+  lines = repeats.map(((at, width, name)) => (drawn[at % drawn.size].0, Int(width), name))
+    + drawn.map(((frequency, width)) => (frequency, width, Name.unnamed))
   carriers = lines.map(line => (line.0, line.1))
   names = lines.filter(line => line.2 is not :unnamed).map(line => (line.0, "{line.2.words}"))
-  best = model_mix_ranking(carriers, guard, first.list(), second.list())
+  best = model_mix_ranking(carriers, guard, first.band(), second.band())
   (_, lists) = model_mix_listing(carriers, guard, best.first_items(10), names)
 
   out = "map.{format.name}"

@@ -1,10 +1,10 @@
 import ./hits { list_hits }
 import ./model { model_hits }
-import ./samples { TinyBand, TinyGuard, TinySite }
+import ./samples { TinyBand, TinyGuard, TinySite, numbers_of, site_of }
 import ./site { max_khz }
 
 fn check_counts(carriers: [(Int, Int)], guard: Guard, first: Band, second: Band) {
-  site = Site(carriers.map(((frequency, width)) => Carrier { frequency, guard: width }))
+  site = site_of(carriers)
   mixes = Mixes(site, guard, first, second)
   swapped = Mixes(site, guard, second, first)
   for y in 0..second.count() {
@@ -30,8 +30,7 @@ test "the counts match the model and the lists, either way round" (
   first: TinyBand,
   second: TinyBand,
 ) {
-  carriers = site.map(((frequency, width)) => (Int(frequency), Int(width)))
-  check_counts(carriers, guard, first.band(), second.band())
+  check_counts(numbers_of(site), guard, first.band(), second.band())
 }
 
 test "the largest numbers are exact" {

@@ -1,5 +1,21 @@
 // A slow and obvious version of the spec, for tests to compare with. Carriers are given as
 // (frequency, guard), and verdicts as text. It calls none of the program's code.
+import ./bands { Band }
+
+pub fn model_candidates(band: Band) -> List<Int> {
+  var candidates = List<Int>(), khz = Int(band.low)
+  while khz <= band.high {
+    candidates.push(khz)
+    khz += band.step
+  }
+
+  candidates
+}
+
+// Every pair in the plane, row by row.
+pub fn model_pairs(first: Band, second: Band) -> List<(Int, Int)> {
+  model_candidates(second).flat_map(f2 => model_candidates(first).map(f1 => (f1, f2)))
+}
 
 pub fn model_verdict(carriers: [(Int, Int)], f1: Int, f2: Int) -> Text {
   var offending_orders = List<Int>(), distances = List<Int>()
@@ -32,10 +48,10 @@ pub fn model_margin(carriers: [(Int, Int)], f1: Int, f2: Int) -> Int? {
 }
 
 // Every pair that may be listed, as (f1, f2, margin), with the best first.
-pub fn model_ranking(carriers: [(Int, Int)], first: [Int], second: [Int]) -> List<(Int, Int, Int)> {
+pub fn model_ranking(carriers: [(Int, Int)], first: Band, second: Band) -> List<(Int, Int, Int)> {
   var clean = List<(Int, Int, Int)>()
-  for f1 in first {
-    for f2 in second {
+  for f1 in model_candidates(first) {
+    for f2 in model_candidates(second) {
       margin = model_margin(carriers, f1, f2) else continue
       if f1 == f2 or clean.any(seen => seen.0 == f2 and seen.1 == f1) { continue }
       clean.push((f1, f2, margin))
@@ -109,8 +125,8 @@ pub fn model_clashes(guard: Int, f1: Int, f2: Int) -> Bool {
 pub fn model_mix_ranking(
   carriers: [(Int, Int)],
   guard: Int,
-  first: [Int],
-  second: [Int],
+  first: Band,
+  second: Band,
 ) -> List<(Int, Int, Int)> {
   apart =
     model_ranking(carriers, first, second).filter(((f1, f2, _)) => not model_clashes(guard, f1, f2))

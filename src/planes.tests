@@ -1,7 +1,7 @@
-import ./site { Carrier }
+import ./samples { site_of }
 
 fn small_plane() -> Plane {
-  site = Site([Carrier { frequency: 1000, guard: 2 }])
+  site = site_of([(1000, 2)])
   Plane(site, Band { low: 1000, high: 1020, step: 10 }, Band { low: 1020, high: 1030, step: 10 })
 }
 

@@ -1,14 +1,14 @@
-import ./samples { Few, Step, Tiny, TinyGuard }
+import ./model { model_candidates }
+import ./samples { Tiny, TinyBand, TinyGuard }
 
 type TinyOffset = Int where -80 <= it <= 40
 
 test "each candidate gets the mixes that it puts in a guard, and those in its own" (
-  low: Tiny,
-  steps: Few,
-  step: Step,
+  drawn: TinyBand,
   mixes: List<(TinyOffset, Tiny, TinyGuard)>,
 ) {
-  band = Band { low, high: low + steps * step + step - 1, step }
+  // The high end is as far past the last candidate as it can be.
+  band = Band { ..drawn.band(), high: drawn.band().high + drawn.step - 1 }
   var plain = Profile(band), doubled = Profile(band), received = Profile(band)
   for (offset, frequency, guard) in mixes {
     plain.add_mix(offset, Carrier { frequency, guard })
@@ -16,7 +16,7 @@ test "each candidate gets the mixes that it puts in a guard, and those in its ow
     received.add_received(offset, guard)
   }
 
-  candidates = List.filled_by(steps + 1, i => low + i * step)
+  candidates = model_candidates(band)
   expect plain.counts()
     == candidates.map(f => mixes.count(((offset, on, guard)) => lands(f + offset, on, guard)))
   expect doubled.counts()

@@ -1,10 +1,9 @@
 import ./bands { Band }
 import ./model { model_mix_ranking, model_ranking }
-import ./samples { Few, MixingSite, SmallBand }
-import ./site { Carrier, Site }
+import ./samples { Few, MixingSite, SmallBand, numbers_of, site_of }
 
 fn best_beside(frequency: Frequency, first: Band, second: Band, count: Size) -> List<Pair> {
-  best_pairs(Plane(Site([Carrier { frequency, guard: 2 }]), first, second), count)
+  best_pairs(Plane(site_of([(frequency, 2)]), first, second), count)
 }
 
 test "the widest margins come first, up to the count" {
@@ -35,11 +34,11 @@ type Nearby = Int where 70 <= it <= 140
 test "matches the model" (frequency: Nearby, first: SmallBand, second: SmallBand, count: Few) {
   best = best_beside(frequency, first.band(), second.band(), count)
   expect best.map(pair => (Int(pair.f1), Int(pair.f2), Int(pair.margin)))
-    == model_ranking([(frequency, 2)], first.list(), second.list()).first_items(count)
+    == model_ranking([(frequency, 2)], first.band(), second.band()).first_items(count)
 }
 
 test "with mixes, the fewest hits come first, whatever their margin" {
-  site = Site([Carrier { frequency: 1000, guard: 5 }, Carrier { frequency: 1100, guard: 5 }])
+  site = site_of([(1000, 5), (1100, 5)])
   first = Band { low: 1150, high: 1200, step: 50 }
   second = Band { low: 5000, high: 5000, step: 1 }
   expect best_pairs(Plane(site, first, second), 1) == [Pair { f1: 1200, f2: 5000, margin: 95 }]
@@ -52,7 +51,7 @@ test "a clash reaches the guard's edges, for each harmonic up to the fifth" {
   low = Band { low: 100_000, high: 100_000, step: 1 }
   high = Band { low: times * 100_000 + off, high: times * 100_000 + off, step: 1 }
   (first, second) = each((low, high), (high, low))
-  site = Site([Carrier { frequency: 152_480, guard: 50 }])
+  site = site_of([(152_480, 50)])
   expect best_pairs(Plane(site, first, second), 1).size == 1
   expect best_pairs(Plane(site, first, second, 12), 1).is_empty()
     == (times <= 5 and off.abs() == 12)
@@ -65,10 +64,9 @@ test "with mixes, it matches the model too" (
   second: SmallBand,
   count: Few,
 ) {
-  carriers = site.map(((frequency, width)) => Carrier { frequency, guard: width })
-  plane = Plane(Site(carriers), first.band(), second.band(), guard)
-  numbers = site.map(((frequency, width)) => (Int(frequency), Int(width)))
-  ranking = model_mix_ranking(numbers, guard, first.list(), second.list())
+  carriers = numbers_of(site)
+  plane = Plane(site_of(carriers), first.band(), second.band(), guard)
+  ranking = model_mix_ranking(carriers, guard, first.band(), second.band())
   for limit in [Int(count), 99] {
     expect best_pairs(plane, limit).map(pair => (Int(pair.f1), Int(pair.f2), Int(pair.margin)))
       == ranking.first_items(limit)

@@ -1,6 +1,4 @@
-fn site_of(carriers: [(Frequency, Guard)]) -> Site {
-  Site(carriers.map(((frequency, guard)) => Carrier { frequency, guard }))
-}
+import ./samples { site_of }
 
 test "a guard reaches both ways, and includes its edges" {
   site = site_of([(1000, 10)])

@@ -1,20 +1,20 @@
 import codec
 import ./bands { Band }
 import ./model {
-  model_grey, model_hits, model_margin, model_mix_ranking, model_ranking, model_tints,
+  model_grey, model_hits, model_margin, model_mix_ranking, model_pairs, model_ranking, model_tints,
   model_verdict,
 }
 import ./palette { pixel_for }
 import ./ppm
 import ./ranking { best_pairs }
-import ./samples { Few, FewCarriers, MixingSite, SmallBand }
-import ./site { Carrier, Frequency, Site, max_khz }
+import ./samples { Few, FewCarriers, MixingSite, SmallBand, numbers_of, site_of }
+import ./site { Frequency, max_khz }
 import ./svg_reader { Element, Point, read_elements }
 
 fn plane_beside(frequency: Nearby, width: Side, height: Side) -> Plane {
   first = Band { low: 1000, high: 1000 + (width - 1) * 10, step: 10 }
   second = Band { low: 1020, high: 1020 + (height - 1) * 10, step: 10 }
-  Plane(Site([Carrier { frequency, guard: 2 }]), first, second)
+  Plane(site_of([(frequency, 2)]), first, second)
 }
 
 type Nearby = Int where 900 <= it <= 1200
@@ -124,7 +124,7 @@ fn span_of(text: Element) -> (F64, F64) {
 fn has_number(text: Element) -> Bool { text.text.words().any(word => word[0].is_digit()) }
 
 fn check_axes(first: Band, second: Band) {
-  page = page_of(Plane(Site([Carrier { frequency: 1000, guard: 2 }]), first, second))
+  page = page_of(Plane(site_of([(1000, 2)]), first, second))
   numbers = page.all("text").filter(label => label.text.to_int() is not none)
   above = numbers.filter(label => label.place().y < page.top_left.y)
   beside = numbers.filter(label => label.place().x < page.top_left.x)
@@ -196,7 +196,7 @@ test "every number fits on the page, however many digits each band has" {
 
 test "the first label above isn't cut off when the labels beside are short" {
   first = band_of(999_999_999_999_999_000, 1, 1000)
-  page = page_of(Plane(Site([Carrier { frequency: 1000, guard: 2 }]), first, band_of(1, 1, 9)))
+  page = page_of(Plane(site_of([(1000, 2)]), first, band_of(1, 1, 9)))
   label = page.text("999999999999999000")
   expect label.place().x >= digit_width * F64(label.text.size) / 2
 }
@@ -207,8 +207,7 @@ fn plane_of(
   second: SmallBand,
   mix_guard: Few? = none,
 ) -> Plane {
-  site = Site(carriers.map(((frequency, guard)) => Carrier { frequency, guard }))
-  Plane(site, first.band(), second.band(), mix_guard)
+  Plane(site_of(carriers), first.band(), second.band(), mix_guard)
 }
 
 // The centres of the circles of this radius, on the cells or else in the legend.
@@ -232,8 +231,8 @@ fn check_marks(
 ) {
   page = page_of(plane_of(carriers, first, second, mix_guard), best_count)
   ranking = match mix_guard {
-    some(guard) => model_mix_ranking(carriers, guard, first.list(), second.list())
-    none => model_ranking(carriers, first.list(), second.list())
+    some(guard) => model_mix_ranking(carriers, guard, first.band(), second.band())
+    none => model_ranking(carriers, first.band(), second.band())
   }
 
   best = ranking.first_items(min(best_count, 10))
@@ -282,13 +281,13 @@ test "the first ten listed pairs are marked, and only the best is ringed" (
   second: SmallBand,
   best_count: BestCount,
 ) {
-  check_marks(site.map(carrier => carrier.numbers()), first, second, best_count)
+  check_marks(numbers_of(site), first, second, best_count)
 }
 
 test "the marks stop at ten, however long the list is" {
   first = SmallBand { low: 100, steps: 6, step: 1 }
   second = SmallBand { low: 110, steps: 6, step: 2 }
-  expect model_ranking([(1000, 2)], first.list(), second.list()).size == 49
+  expect model_ranking([(1000, 2)], first.band(), second.band()).size == 49
   check_marks([(1000, 2)], first, second, each(1, 2, 9, 10, 11, 49, 1000))
 }
 
@@ -301,11 +300,12 @@ test "each order's swatch has the colour of its cells, and its label counts them
   first: SmallBand,
   second: SmallBand,
 ) {
-  carriers = site.map(carrier => carrier.numbers())
+  carriers = numbers_of(site)
   plane = plane_of(carriers, first, second)
   page = page_of(plane)
-  verdicts = second.list().flat_map(f2 => first.list().map(f1 => model_verdict(carriers, f1, f2)))
-  painted = painted_cells(chart_of(plane), first.list().size, second.list().size)
+  verdicts =
+    model_pairs(first.band(), second.band()).map(((f1, f2)) => model_verdict(carriers, f1, f2))
+  painted = painted_cells(chart_of(plane), first.steps + 1, second.steps + 1)
 
   for order in 1..=5 {
     label = page.text("Order {order}:")
@@ -325,10 +325,10 @@ test "the scale goes evenly from 0 to the widest margin" (
   first: SmallBand,
   second: SmallBand,
 ) {
-  carriers = site.map(carrier => carrier.numbers())
+  carriers = numbers_of(site)
   page = page_of(plane_of(carriers, first, second))
-  margins =
-    second.list().flat_map(f2 => first.list().filter_map(f1 => model_margin(carriers, f1, f2)))
+  margins = model_pairs(first.band(), second.band())
+    .filter_map(((f1, f2)) => model_margin(carriers, f1, f2))
   strips = page.all("rect").filter(rect => rect.number("width") == 3)
   widest = margins.max() else {
     expect strips.is_empty() and page.text("No pair").text == "No pair is clean"
@@ -349,10 +349,6 @@ test "the scale goes evenly from 0 to the widest margin" (
   expect end.place().x == left + 3 * 81 and end.attribute("text-anchor") == "end"
 }
 
-fn numbers_of(site: MixingSite) -> List<(Int, Int)> {
-  site.map(((frequency, guard)) => (Int(frequency), Int(guard)))
-}
-
 test "with mixes, the cells are the PPM's pixels too" (
   site: MixingSite,
   guard: Few,
@@ -360,7 +356,7 @@ test "with mixes, the cells are the PPM's pixels too" (
   second: SmallBand,
 ) {
   plane = plane_of(numbers_of(site), first, second, guard)
-  (width, height) = (first.list().size, second.list().size)
+  (width, height) = (first.steps + 1, second.steps + 1)
   expect painted_cells(chart_of(plane), width, height)
     == ppm.draw(plane, plane.tally().widest_margin).last_items(3 * width * height)
 }
@@ -383,7 +379,7 @@ test "the legend gives the guard, and the grey with its number of cells" (
 ) {
   plane = plane_of(numbers_of(site), first, second, guard)
   page = page_of(plane)
-  painted = painted_cells(chart_of(plane), first.list().size, second.list().size)
+  painted = painted_cells(chart_of(plane), first.steps + 1, second.steps + 1)
   count = painted.chunks(3).filter(cell => codec.hex(cell) == model_grey).size
 
   label = page.text("Two-signal hit:")
@@ -395,7 +391,7 @@ test "the legend gives the guard, and the grey with its number of cells" (
 }
 
 test "with mixes, the legend fits on the shortest page, and its lines don't overlap" {
-  site = Site([Carrier { frequency: 1000, guard: 2 }, Carrier { frequency: 1100, guard: 2 }])
+  site = site_of([(1000, 2), (1100, 2)])
 
   // With the widest guard of all, every pair clashes, so the legend has no best pair.
   guard = each(max_khz - 1000, max_khz)

@@ -1,8 +1,9 @@
 import ./model { model_verdict }
+import ./samples { Between, CarrierUpTo, numbers_of, site_of }
 import ./site { Guard, max_khz }
 
 fn judge_beside(frequency: Frequency, guard: Guard, f1: Frequency, f2: Frequency) -> Verdict {
-  judge(Site([Carrier { frequency, guard }]), f1, f2)
+  judge(site_of([(frequency, guard)]), f1, f2)
 }
 
 test "each order is found" {
@@ -22,7 +23,7 @@ test "a product on a guard's edge is dirty, and one just outside it is clean" {
 }
 
 test "the smallest order is reported, whichever carrier comes first" {
-  site = Site([Carrier { frequency: 974, guard: 0 }, Carrier { frequency: 2013, guard: 0 }])
+  site = site_of([(974, 0), (2013, 0)])
   expect judge(site, 1000, 1013) == :dirty(2)
 }
 
@@ -37,16 +38,15 @@ test "the largest frequencies are exact" {
 }
 
 // These are small, so that products often meet guards and guards often overlap.
-type SmallFrequency = Int where 1 <= it <= 300
-type SmallGuard = Int where 0 <= it <= 8
-type Carriers = List<(SmallFrequency, SmallGuard)> where it.size > 0
+type SmallFrequency = Between<1, 300>
+type SmallSite = List<CarrierUpTo<300, 8>> where it.size > 0
 
-test "matches the model" (carriers: Carriers, f1: SmallFrequency, f2: SmallFrequency) {
-  site = Site(carriers.map(((frequency, guard)) => Carrier { frequency, guard }))
-  verdict = match judge(site, f1, f2) {
+test "matches the model" (site: SmallSite, f1: SmallFrequency, f2: SmallFrequency) {
+  carriers = numbers_of(site)
+  verdict = match judge(site_of(carriers), f1, f2) {
     :clean(margin) => "clean {margin}"
     :dirty(order) => "dirty {order}"
   }
 
-  expect verdict == model_verdict(carriers.map(c => (Int(c.0), Int(c.1))), f1, f2)
+  expect verdict == model_verdict(carriers, f1, f2)
 }
