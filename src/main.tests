@@ -1,11 +1,11 @@
 // These tests run the real main on a simulated machine.
-import codec
 import server/scenarios { CommandResult, read_file, read_file_bytes, run_command, write_file }
 import ./model {
   model_candidates, model_clashes, model_grey, model_hits, model_label, model_margin,
   model_mix_ranking, model_pairs, model_ranking, model_tints, model_verdict,
 }
 import ./palette { shade }
+import ./ppm_reader { read_pixels }
 import ./samples { Few, FewCarriers, MixingSite, Name, SmallBand, TinyBand, numbers_of }
 
 const band_options = "--first 1000:1020:10 --second 1020:1030:10"
@@ -17,6 +17,11 @@ fn with_tool(scene: fn()) {
 
 fn refusal(message: Str) -> CommandResult {
   CommandResult { exit_code: 2, stderr: "clearance: {message}\n" }
+}
+
+fn saved_pixels(name: Str, width: Int, height: Int) -> List<Text> {
+  image = read_file_bytes(name) else panic("it wasn't saved")
+  read_pixels(image, width, height)
 }
 
 test "it counts the pairs, and lists the best" with scenarios {
@@ -99,7 +104,7 @@ test "the picture is saved even then, and replaces a file of its name" with scen
   with_tool(() => {
     write_file("map.ppm", "an older picture, which is longer")
     expect run_command("site --first 1000:1000:1 --second 1020:1020:1 -o map.ppm").exit_code == 0
-    expect read_file_bytes("map.ppm") == concat(["P6\n1 1\n255\n", [0xff, 0xe0, 0x66]])
+    expect saved_pixels("map.ppm", 1, 1) == ["ffe066"]
   })
 }
 
@@ -170,11 +175,9 @@ test "a list of twelve is printed whole, with the chart for ten" with scenarios 
 test "a PPM has a pixel for each pair, row by row" with scenarios {
   with_tool(() => {
     expect run_command("site {band_options} -o map.PPM").exit_code == 0
-    image = read_file_bytes("map.PPM") else panic("it wasn't saved")
-    pixels = image.strip_prefix("P6\n3 2\n255\n") else panic("the header is wrong")
 
     // Orders 1 and 3, and the widest margin. Then order 1, a margin of 8 in 18, and order 5.
-    expect pixels.chunks(3).map(pixel => codec.hex(pixel))
+    expect saved_pixels("map.PPM", 3, 2)
       == ["ffe066", "ec5b38", "e6fff8", "ffe066", "1d95b8", "8a1c5c"]
   })
 }
@@ -367,11 +370,7 @@ test "the output and the PPM match the model" (
     write_site(carriers)
     expect run_command("site {options} -o map.ppm")
       == CommandResult { stdout: model_output(verdicts, best.first_items(1 + runners_up)) }
-
-    image = read_file_bytes("map.ppm") else panic("it wasn't saved")
-    header = "P6\n{first.steps + 1} {second.steps + 1}\n255\n"
-    pixels = image.strip_prefix(header) else panic("the header is wrong")
-    expect pixels.chunks(3).map(pixel => codec.hex(pixel)) == model_colors(verdicts)
+    expect saved_pixels("map.ppm", first.steps + 1, second.steps + 1) == model_colors(verdicts)
   })
 }
 
@@ -816,11 +815,8 @@ fn check_mixes(carriers: [(Int, Int)], guard: Int, first: Band, second: Band, be
     expect run_command("site {options} --mixes {guard} --hits -o map.svg")
       == CommandResult { stdout: stdout + lists }
     expect run_command("site {options} --mixes {guard} -o map.ppm") == CommandResult { stdout }
-
-    image = read_file_bytes("map.ppm") else panic("it wasn't saved")
-    header = "P6\n{model_candidates(first).size} {model_candidates(second).size}\n255\n"
-    pixels = image.strip_prefix(header) else panic("the header is wrong")
-    expect pixels.chunks(3).map(pixel => codec.hex(pixel)) == colors
+    expect saved_pixels("map.ppm", model_candidates(first).size, model_candidates(second).size)
+      == colors
   })
 }
 
@@ -849,8 +845,7 @@ test "the shades stay as they are, even if the widest margin's pair is grey" wit
     write_file("site", "1000 5\n1100 5\n")
     command = "site --first 1150:1200:50 --second 5000:5000:1 -o map.ppm"
     expect run_command("{command} --mixes 0").exit_code == 0
-    image = read_file_bytes("map.ppm") else panic("it wasn't saved")
-    expect "#{codec.hex(image.last_items(6))}" == shade(45, 95).css() + model_grey
+    expect saved_pixels("map.ppm", 2, 1) == [shade(45, 95).css()[1..], model_grey]
   })
 }
 
@@ -859,8 +854,7 @@ test "two equal frequencies are grey" with scenarios {
     write_file("site", "152480 25\n153890 25\n")
     command = "site --first 155300:155300:1 --second 155300:160300:5000 -o map.ppm"
     expect run_command("{command} --mixes 12").exit_code == 0
-    image = read_file_bytes("map.ppm") else panic("it wasn't saved")
-    expect codec.hex(image.last_items(6)) == model_grey.repeat(2)
+    expect saved_pixels("map.ppm", 1, 2) == [model_grey, model_grey]
   })
 }
 

@@ -1,4 +1,3 @@
-import codec
 import ./bands { Band }
 import ./model {
   model_grey, model_hits, model_margin, model_mix_ranking, model_pairs, model_ranking, model_tints,
@@ -6,10 +5,11 @@ import ./model {
 }
 import ./palette { pixel_for }
 import ./ppm
+import ./ppm_reader { read_pixels }
 import ./ranking { best_pairs }
 import ./samples { Few, FewCarriers, MixingSite, SmallBand, numbers_of, site_of }
 import ./site { Frequency, max_khz }
-import ./svg_reader { Element, Point, read_elements }
+import ./svg_reader { Element, Point, read_cells, read_elements }
 
 fn plane_beside(frequency: Nearby, width: Side, height: Side) -> Plane {
   first = Band { low: 1000, high: 1000 + (width - 1) * 10, step: 10 }
@@ -22,32 +22,18 @@ type Side = Int where 1 <= it <= 12
 
 fn chart_of(plane: Plane) -> Text { draw(plane, plane.tally(), best_pairs(plane, 10)) }
 
-// Reads the cells back out of a chart, as the bytes of their colours, row by row.
-fn painted_cells(chart: Str, width: Int, height: Int) -> List<u8> {
-  var colors = List.filled(width * height, Text())
-  for line in chart.lines() {
-    ["<path fill=", color, " d=", outline, "/>"] = line.split_in(quotes).list() else continue
-    for rectangle in outline.split('z').filter(part => not part.is_empty()) {
-      numbers = rectangle.split_in(commands).filter_map(word => word.to_int())
-      [x, y, length, 1, back] = numbers else panic("not a rectangle")
-      expect back == x and x + length <= width
-      for at in (y * width + x)..(y * width + x + length) {
-        expect colors[at].is_empty()
-        colors[at] = color.trim_prefix("#")
-      }
-    }
-  }
-
-  codec.from_hex(colors.join("")) else panic("not colours")
+fn painted_cells(plane: Plane) -> List<Text> {
+  read_cells(read_elements(chart_of(plane)), plane.first.count(), plane.second.count())
 }
 
-const quotes = ascii_set("'\"")
-const commands = ascii_set("MhvH ")
+fn ppm_pixels(plane: Plane) -> List<Text> {
+  image = ppm.draw(plane, plane.tally().widest_margin)
+  read_pixels(image, plane.first.count(), plane.second.count())
+}
 
 test "the cells are the PPM's pixels" (frequency: Nearby, width: Side, height: Side) {
   plane = plane_beside(frequency, width, height)
-  expect painted_cells(chart_of(plane), width, height)
-    == ppm.draw(plane, plane.tally().widest_margin).last_items(3 * width * height)
+  expect painted_cells(plane) == ppm_pixels(plane)
 }
 
 test "the best pair is ringed, and named in the legend" {
@@ -69,8 +55,7 @@ data Page { elements: List<Element>, top_left: Point, bottom_right: Point, cell:
 
 fn page_of(plane: Plane, best_count: Int = 10) -> Page {
   elements = read_elements(draw(plane, plane.tally(), best_pairs(plane, best_count)))
-  path =
-    elements.first_where(element => element.attribute("d").ends_with("z")) else panic("no cells")
+  path = elements.first_where(element => element.is_cells()) else panic("no cells")
 
   Page {
     elements: copy elements,
@@ -97,7 +82,7 @@ fn Page.text(self, start: Str) -> Element {
 }
 
 fn Page.ticks(self) -> List<Point> {
-  @all("path").filter(path => not path.attribute("d").ends_with("z")).map(path => path.place())
+  @all("path").filter(path => not path.is_cells()).map(path => path.place())
 }
 
 // Which candidate a label names, counting from 0.
@@ -305,7 +290,7 @@ test "each order's swatch has the colour of its cells, and its label counts them
   page = page_of(plane)
   verdicts =
     model_pairs(first.band(), second.band()).map(((f1, f2)) => model_verdict(carriers, f1, f2))
-  painted = painted_cells(chart_of(plane), first.steps + 1, second.steps + 1)
+  painted = painted_cells(plane)
 
   for order in 1..=5 {
     label = page.text("Order {order}:")
@@ -315,7 +300,7 @@ test "each order's swatch has the colour of its cells, and its label counts them
     swatches = page.all("rect").filter(rect => is_key_for(rect.place(), label))
     expect swatches.map(swatch => swatch.attribute("fill")) == ["#{model_tints[order - 1]}"]
     expect swatches[0].place().x > page.bottom_right.x
-    expect painted.chunks(3).map(cell => codec.hex(cell) == model_tints[order - 1])
+    expect painted.map(cell => cell == model_tints[order - 1])
       == verdicts.map(verdict => verdict == "dirty {order}")
   }
 }
@@ -356,9 +341,7 @@ test "with mixes, the cells are the PPM's pixels too" (
   second: SmallBand,
 ) {
   plane = plane_of(numbers_of(site), first, second, guard)
-  (width, height) = (first.steps + 1, second.steps + 1)
-  expect painted_cells(chart_of(plane), width, height)
-    == ppm.draw(plane, plane.tally().widest_margin).last_items(3 * width * height)
+  expect painted_cells(plane) == ppm_pixels(plane)
 }
 
 test "with mixes, the marks and the legend follow the new order" (
@@ -379,8 +362,7 @@ test "the legend gives the guard, and the grey with its number of cells" (
 ) {
   plane = plane_of(numbers_of(site), first, second, guard)
   page = page_of(plane)
-  painted = painted_cells(chart_of(plane), first.steps + 1, second.steps + 1)
-  count = painted.chunks(3).filter(cell => codec.hex(cell) == model_grey).size
+  count = painted_cells(plane).count(cell => cell == model_grey)
 
   label = page.text("Two-signal hit:")
   expect label.text == "Two-signal hit: {pairs_of(count)}"

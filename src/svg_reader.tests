@@ -7,6 +7,7 @@ pub data Point { x: F64, y: F64 }
 pub data Element {
   tag: Text = "",
   attributes: Map<Text, Text> = Map(),
+  own_attributes: List<Text> = [],  // These are the names in its own tag.
   text: Text = "",
   origin: Point = Point { x: 0, y: 0 },
   scale: Point = Point { x: 1, y: 1 },
@@ -34,6 +35,30 @@ pub fn Element.place(self) -> Point {
   }
 }
 
+// The cells are the only paths that are closed.
+pub fn Element.is_cells(self) -> Bool { @tag == "path" and @attribute("d").ends_with("z") }
+
+// The cells' colours in hex, row by row. Each cell has to be painted just once.
+pub fn read_cells(elements: [Element], width: Int, height: Int) -> List<Text> {
+  var colors = List.filled(width * height, Text())
+  for path in elements.filter(element => element.is_cells()) {
+    expect path.own_attributes == ["fill", "d"]
+    outline = path.attribute("d")
+    for rectangle in outline.split('z').filter(part => not part.is_empty()) {
+      numbers = rectangle.split_in(path_commands).filter_map(word => word.to_int())
+      [x, y, length, 1, back] = numbers else panic("not a rectangle")
+      expect back == x and x + length <= width
+      for at in (y * width + x)..(y * width + x + length) {
+        expect colors[at].is_empty()
+        colors[at] = path.attribute("fill").trim_prefix("#")
+      }
+    }
+  }
+
+  expect colors.all(color => color.size == 6)
+  colors
+}
+
 pub fn read_elements(svg: Str) -> List<Element> {
   var elements = List<Element>(), open = List<Element>()
   for piece in svg.split('<').list()[1..] {
@@ -55,14 +80,12 @@ pub fn read_elements(svg: Str) -> List<Element> {
 
 fn read_element(inside: Str, text: Str, parent: Element) -> Element {
   (tag, rest) = inside.cut(' ')
-  var element = Element { ..parent, tag, text }
+  var element = Element { ..parent, tag, text, own_attributes: [] }
   for pair in (rest else "").split_in(quotes).chunks(2) {
-    [name, value] = pair else continue
-    if name.trim() == "transform=" {
-      element.transform(value)
-    } else {
-      element.attributes[name.trim().trim_suffix("=")] = value
-    }
+    [start, value] = pair else continue
+    name = start.trim().trim_suffix("=")
+    element.own_attributes.push(name)
+    if name == "transform" { element.transform(value) } else { element.attributes[name] = value }
   }
 
   element
