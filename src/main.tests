@@ -1,9 +1,6 @@
 // These tests run the real main on a simulated machine.
 import server/scenarios { CommandResult, read_file, read_file_bytes, run_command, write_file }
-import ./model {
-  model_candidates, model_clashes, model_grey, model_hits, model_label, model_margin,
-  model_mix_ranking, model_pairs, model_ranking, model_tints, model_verdict,
-}
+import ./model { Run, model_candidates, model_colors, model_grey, model_hit_lists, model_output }
 import ./palette { shade }
 import ./ppm_reader { read_pixels }
 import ./samples { Few, FewCarriers, MixingSite, Name, SmallBand, TinyBand, numbers_of }
@@ -319,39 +316,20 @@ test "the limit refuses a larger plane, and changes nothing else" (
   })
 }
 
-// Each pair's verdict, row by row.
-fn model_verdicts(carriers: [(Int, Int)], first: Band, second: Band) -> List<Text> {
-  model_pairs(first, second).map(((f1, f2)) => model_verdict(carriers, f1, f2))
-}
+fn check_against_model(run: Run) {
+  mixes = run.mix_guard.map(guard => " --mixes {guard}") else ""
+  command = "site --first {run.first} --second {run.second} --best {run.best_count}{mixes}"
+  (width, height) = (model_candidates(run.first).size, model_candidates(run.second).size)
+  stdout = model_output(run)
 
-fn model_output(verdicts: [Text], best: [(Int, Int, Int)]) -> Text {
-  clean = verdicts.count(verdict => verdict.starts_with("clean"))
-  var text = "Clean pairs: {clean} of {verdicts.size}\n"
-  for order in 1..=5 {
-    text.add("Dirty at order {order}: {verdicts.count(verdict => verdict == "dirty {order}")}\n")
-  }
-
-  if best.is_empty() {
-    return text + "\nNo pair of two different frequencies is clean.\n"
-  }
-
-  text.add("\nBest  f1 kHz  f2 kHz  Margin kHz\n")
-  for index, (f1, f2, margin) in best {
-    text.add("{column(index + 1, 4)}{column(f1, 8)}{column(f2, 8)}{column(margin, 12)}\n")
-  }
-
-  text
-}
-
-fn column(number: Int, width: Int) -> Text { "{number}".pad_start(width) }
-
-// The pixels' colours in hex. Just the shades come from the program, and palette.tests has those.
-fn model_colors(verdicts: [Text]) -> List<Text> {
-  widest = verdicts.filter_map(verdict => verdict.strip_prefix("clean ")?.to_int()).max() else 0
-  verdicts.map(verdict => {
-    [kind, digits] = verdict.words().list() else panic("not a verdict")
-    number = digits.to_int() else panic("not a number")
-    if kind == "dirty" { model_tints[number - 1] } else { copy shade(number, widest).css()[1..] }
+  with_tool(() => {
+    write_site(run.carriers)
+    expect run_command("{command} -o map.ppm") == CommandResult { stdout }
+    expect saved_pixels("map.ppm", width, height) == model_colors(run)
+    if run.mix_guard is not none {
+      expect run_command("{command} --hits -o map.svg")
+        == CommandResult { stdout: stdout + model_hit_lists(run) }
+    }
   })
 }
 
@@ -361,16 +339,11 @@ test "the output and the PPM match the model" (
   second: SmallBand,
   runners_up: Few,
 ) with scenarios {
-  carriers = numbers_of(site)
-  verdicts = model_verdicts(carriers, first.band(), second.band())
-  best = model_ranking(carriers, first.band(), second.band())
-  options = "--first {first.band()} --second {second.band()} --best {1 + runners_up}"
-
-  with_tool(() => {
-    write_site(carriers)
-    expect run_command("site {options} -o map.ppm")
-      == CommandResult { stdout: model_output(verdicts, best.first_items(1 + runners_up)) }
-    expect saved_pixels("map.ppm", first.steps + 1, second.steps + 1) == model_colors(verdicts)
+  check_against_model(Run {
+    carriers: numbers_of(site),
+    first: first.band(),
+    second: second.band(),
+    best_count: 1 + runners_up,
   })
 }
 
@@ -741,85 +714,6 @@ test "--help describes --mixes and --hits" with scenarios {
   })
 }
 
-type Study = dirty | clash | hits(two_signal: Int, three_signal: Int)
-
-// What --mixes finds for each pair, row by row.
-fn model_studies(carriers: [(Int, Int)], guard: Int, first: Band, second: Band) -> List<Study> {
-  model_pairs(first, second).map(((f1, f2)) => {
-    if model_margin(carriers, f1, f2) is none { return Study.dirty }
-    if model_clashes(guard, f1, f2) { return Study.clash }
-    (two_signal, three_signal) = model_hits(carriers, guard, f1, f2)
-    Study.hits(two_signal.size, three_signal.size)
-  })
-}
-
-// The table and the lists of hits.
-fn model_mix_listing(
-  carriers: [(Int, Int)],
-  guard: Int,
-  best: [(Int, Int, Int)],
-  names: [(Int, Text)] = [],
-) -> (Text, Text) {
-  if best.is_empty() {
-    return ("No pair of two different frequencies is clean.\n", "")
-  }
-
-  var rows = "Best  f1 kHz  f2 kHz  Margin kHz  Two-signal  Three-signal\n", lists = ""
-  for index, (f1, f2, margin) in best {
-    (twos, threes) = model_hits(carriers, guard, f1, f2)
-    rows.add("{column(index + 1, 4)}{column(f1, 8)}{column(f2, 8)}{column(margin, 12)}")
-    rows.add("{column(twos.size, 12)}{column(threes.size, 14)}\n")
-
-    lists.add("\nHits of {f1} and {f2}:\n")
-    if twos.size + threes.size == 0 { lists.add("none\n") }
-    for hit in twos + threes {
-      shown = hit.map(term => term.abs()).map(khz => {
-        if khz == f1 or khz == f2 { "{khz}" } else { model_label(names, khz) }
-      })
-
-      sign = if hit.any(term => term < 0) { "-" } else { "+" }
-      mix = match hit {
-        [_, a, b] => "2*{shown[1]} {sign} {shown[2]} gives {(2 * a + b).abs()}"
-        [_, a, b, c] => "{shown[1]} + {shown[2]} {sign} {shown[3]} gives {(a + b + c).abs()}"
-        else => panic("not a hit")
-      }
-
-      lists.add("{mix}, on {shown[0]}\n")
-    }
-  }
-
-  (rows, lists)
-}
-
-fn check_mixes(carriers: [(Int, Int)], guard: Int, first: Band, second: Band, best_count: Int) {
-  verdicts = model_verdicts(carriers, first, second)
-  studies = model_studies(carriers, guard, first, second)
-  is_grey = studies.map(study => study is :clash or (study is :hits(twos, _) and twos > 0))
-  best = model_mix_ranking(carriers, guard, first, second)
-  (listing, lists) = model_mix_listing(carriers, guard, best.first_items(best_count))
-  all_clash = studies.has(:clash) and not studies.any(study => study is :hits(_, _))
-  rows = if all_clash { "Every clean pair clashes.\n" } else { listing }
-
-  var stdout = model_output(verdicts, []).lines()[..6].join("\n")
-  stdout.add("\nClean with a two-signal hit: {is_grey.count(is_hit => is_hit)}\n")
-  stdout.add("Clean with no hit: {studies.count(study => study is :hits(0, 0))}\n\n{rows}")
-
-  var colors = model_colors(verdicts)
-  for at, is_hit in is_grey {
-    if is_hit { colors[at] = model_grey }
-  }
-
-  options = "--first {first} --second {second} --best {best_count}"
-  with_tool(() => {
-    write_site(carriers)
-    expect run_command("site {options} --mixes {guard} --hits -o map.svg")
-      == CommandResult { stdout: stdout + lists }
-    expect run_command("site {options} --mixes {guard} -o map.ppm") == CommandResult { stdout }
-    expect saved_pixels("map.ppm", model_candidates(first).size, model_candidates(second).size)
-      == colors
-  })
-}
-
 test "with --mixes, the output and the PPM match the model" (
   site: MixingSite,
   guard: Few,
@@ -827,7 +721,13 @@ test "with --mixes, the output and the PPM match the model" (
   second: SmallBand,
   runners_up: Few,
 ) with scenarios {
-  check_mixes(numbers_of(site), guard, first.band(), second.band(), 1 + runners_up)
+  check_against_model(Run {
+    carriers: numbers_of(site),
+    first: first.band(),
+    second: second.band(),
+    best_count: 1 + runners_up,
+    mix_guard: guard,
+  })
 }
 
 test "so do they where one band has the other's harmonics" (
@@ -836,8 +736,13 @@ test "so do they where one band has the other's harmonics" (
   first: TinyBand,
   second: TinyBand,
 ) with scenarios {
-  carriers = numbers_of(site).map(((frequency, _)) => (frequency, 0))
-  check_mixes(carriers, guard, first.band(), second.band(), 49)
+  check_against_model(Run {
+    carriers: numbers_of(site).map(((frequency, _)) => (frequency, 0)),
+    first: first.band(),
+    second: second.band(),
+    best_count: 49,
+    mix_guard: guard,
+  })
 }
 
 test "the shades stay as they are, even if the widest margin's pair is grey" with scenarios {
@@ -1090,8 +995,13 @@ test "names change just the lines of --hits, and those match the model" (
     + drawn.map(((frequency, width)) => (frequency, width, Name.unnamed))
   carriers = lines.map(line => (line.0, line.1))
   names = lines.filter(line => line.2 is not :unnamed).map(line => (line.0, "{line.2.words}"))
-  best = model_mix_ranking(carriers, guard, first.band(), second.band())
-  (_, lists) = model_mix_listing(carriers, guard, best.first_items(10), names)
+  lists = model_hit_lists(Run {
+    carriers,
+    first: first.band(),
+    second: second.band(),
+    mix_guard: guard,
+    names,
+  })
 
   out = "map.{format.name}"
   command = "site --first {first.band()} --second {second.band()} -o {out}"
