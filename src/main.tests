@@ -1,6 +1,8 @@
 // These tests run the real main on a simulated machine.
 import server/scenarios { CommandResult, read_file, read_file_bytes, run_command, write_file }
-import ./model { Run, model_candidates, model_colors, model_grey, model_hit_lists, model_output }
+import ./model {
+  Counts, Run, model_candidates, model_colors, model_grey, model_hit_lists, model_output,
+}
 import ./palette { shade }
 import ./ppm_reader { read_pixels }
 import ./samples { Few, FewCarriers, MixingSite, Name, SmallBand, TinyBand, numbers_of }
@@ -10,6 +12,10 @@ const three_carriers = "152480 50\n153890 25\n155340 25\n"
 
 fn with_tool(scene: fn()) {
   scenarios.run(main, autostart: false, files: [("site", "1000 2\n")], scene)
+}
+
+fn printed(counts: Counts, listing: Str) -> CommandResult {
+  CommandResult { stdout: counts.followed_by(listing) }
 }
 
 fn refusal(message: Str) -> CommandResult {
@@ -40,14 +46,8 @@ test "it counts the pairs, and lists the best" with scenarios {
 }
 
 test "each order has its own count" with scenarios {
-  stdout = """
-    Clean pairs: 11 of 35
-    Dirty at order 1: 5
-    Dirty at order 2: 4
-    Dirty at order 3: 3
-    Dirty at order 4: 10
-    Dirty at order 5: 2
-
+  counts = Counts { clean: 11, dirty: [5, 4, 3, 10, 2] }
+  listing = """
     Best  f1 kHz  f2 kHz  Margin kHz
        1    1060    1070          38
 
@@ -55,7 +55,7 @@ test "each order has its own count" with scenarios {
   with_tool(() => {
     write_file("site", "1000 2\n2070 2\n4120 2\n")
     result = run_command("site --first 1000:1060:10 --second 1030:1070:10 --best 1 -o map.ppm")
-    expect result == CommandResult { stdout }
+    expect result == printed(counts, listing)
   })
 }
 
@@ -106,21 +106,12 @@ test "the picture is saved even then, and replaces a file of its name" with scen
 }
 
 test "a last line needn't end, a guard has its edge, and f1 = f2 isn't listed" with scenarios {
-  stdout = """
-    Clean pairs: 1 of 4
-    Dirty at order 1: 3
-    Dirty at order 2: 0
-    Dirty at order 3: 0
-    Dirty at order 4: 0
-    Dirty at order 5: 0
-
-    No pair of two different frequencies is clean.
-
-    """
+  counts = Counts { clean: 1, dirty: [3, 0, 0, 0, 0] }
+  listing = "No pair of two different frequencies is clean.\n"
   with_tool(() => {
     write_file("site", "153890 25")
     expect run_command("site --first 153915:153916:1 --second 153915:153916:1 -o map.ppm")
-      == CommandResult { stdout }
+      == printed(counts, listing)
   })
 }
 
@@ -135,14 +126,8 @@ test "the chart marks the pairs that are printed" with scenarios {
 }
 
 test "a list of twelve is printed whole, with the chart for ten" with scenarios {
-  stdout = """
-    Clean pairs: 20 of 20
-    Dirty at order 1: 0
-    Dirty at order 2: 0
-    Dirty at order 3: 0
-    Dirty at order 4: 0
-    Dirty at order 5: 0
-
+  counts = Counts { clean: 20 }
+  listing = """
     Best  f1 kHz  f2 kHz  Margin kHz
        1  153200  160100         665
        2  153200  160125         665
@@ -161,7 +146,7 @@ test "a list of twelve is printed whole, with the chart for ten" with scenarios 
   with_tool(() => {
     write_file("site", three_carriers)
     command = "site --first 153100:153200:25 --second 160100:160175:25"
-    expect run_command("{command} --best 12 -o map.svg") == CommandResult { stdout }
+    expect run_command("{command} --best 12 -o map.svg") == printed(counts, listing)
     expect run_command("{command} --best 10 -o ten.svg").exit_code == 0
     chart = read_file("map.svg") else panic("it wasn't saved")
     expect read_file("ten.svg") == chart
@@ -215,14 +200,8 @@ fn size_refusal(size: Str, limit: Int) -> CommandResult {
 }
 
 test "a plane may have exactly --max-pairs pairs, and no more" with scenarios {
-  stdout = """
-    Clean pairs: 4 of 6
-    Dirty at order 1: 0
-    Dirty at order 2: 0
-    Dirty at order 3: 2
-    Dirty at order 4: 0
-    Dirty at order 5: 0
-
+  counts = Counts { clean: 4, dirty: [0, 0, 2, 0, 0] }
+  listing = """
     Best  f1 kHz  f2 kHz  Margin kHz
        1  153150  153950          35
        2  153175  153950          30
@@ -235,7 +214,7 @@ test "a plane may have exactly --max-pairs pairs, and no more" with scenarios {
     command = "site --first 153150:153224:25 --second 153925:153950:25 -o map.ppm"
     expect run_command("{command} --max-pairs 5") == size_refusal("3 by 2", 5)
     expect read_file_bytes("map.ppm") is none
-    expect run_command("{command} --max-pairs 6") == CommandResult { stdout }
+    expect run_command("{command} --max-pairs 6") == printed(counts, listing)
   })
 }
 
@@ -400,16 +379,8 @@ test "--mixes counts the pairs with hits, and lists those with the fewest" with 
 }
 
 test "a pair counts both ways round but is listed once, and f1 = f2 clashes" with scenarios {
-  stdout = """
-    Clean pairs: 16 of 16
-    Dirty at order 1: 0
-    Dirty at order 2: 0
-    Dirty at order 3: 0
-    Dirty at order 4: 0
-    Dirty at order 5: 0
-    Clean with a two-signal hit: 10
-    Clean with no hit: 6
-
+  counts = Counts { clean: 16, grey: 10, no_hit: 6 }
+  listing = """
     Best  f1 kHz  f2 kHz  Margin kHz  Two-signal  Three-signal
        1    1280    1320          95           0             0
        2    1240    1280          55           0             0
@@ -422,21 +393,13 @@ test "a pair counts both ways round but is listed once, and f1 = f2 clashes" wit
   with_tool(() => {
     write_file("site", "1000 5\n1100 5\n")
     result = run_command("site --first 1200:1320:40 --second 1200:1320:40 --mixes 0 -o map.svg")
-    expect result == CommandResult { stdout }
+    expect result == printed(counts, listing)
   })
 }
 
 test "a pair isn't listed if one frequency or its harmonic is in the other's guard" with scenarios {
-  stdout = """
-    Clean pairs: 12 of 12
-    Dirty at order 1: 0
-    Dirty at order 2: 0
-    Dirty at order 3: 0
-    Dirty at order 4: 0
-    Dirty at order 5: 0
-    Clean with a two-signal hit: 5
-    Clean with no hit: 7
-
+  counts = Counts { clean: 12, grey: 5, no_hit: 7 }
+  listing = """
     Best  f1 kHz  f2 kHz  Margin kHz  Two-signal  Three-signal
        1  100000  600012       47470           0             0
        2   99999  300012       47468           0             0
@@ -451,30 +414,19 @@ test "a pair isn't listed if one frequency or its harmonic is in the other's gua
     write_file("site", "152480 50\n")
     result =
       run_command("site --first 99999:100000:1 --second 100012:600012:100000 --mixes 12 -o map.svg")
-    expect result == CommandResult { stdout }
+    expect result == printed(counts, listing)
   })
 }
 
 test "it says when every clean pair clashes" with scenarios {
-  stdout = """
-    Clean pairs: 4 of 4
-    Dirty at order 1: 0
-    Dirty at order 2: 0
-    Dirty at order 3: 0
-    Dirty at order 4: 0
-    Dirty at order 5: 0
-    Clean with a two-signal hit: 4
-    Clean with no hit: 0
-
-    Every clean pair clashes.
-
-    """
+  counts = Counts { clean: 4, grey: 4, no_hit: 0 }
+  listing = "Every clean pair clashes.\n"
   with_tool(() => {
     write_file("site", "152480 50\n")
     result = run_command(
       "site --first 160000:160001:1 --second 160000:160001:1 --mixes 12 --hits -o map.svg"
     )
-    expect result == CommandResult { stdout }
+    expect result == printed(counts, listing)
   })
 }
 
@@ -501,16 +453,8 @@ test "--max-pairs applies with --mixes too" with scenarios {
 
 test "--hits gives the two-signal hits first, and each kind by the frequency that's hit"
     with scenarios {
-  stdout = """
-    Clean pairs: 1 of 1
-    Dirty at order 1: 0
-    Dirty at order 2: 0
-    Dirty at order 3: 0
-    Dirty at order 4: 0
-    Dirty at order 5: 0
-    Clean with a two-signal hit: 1
-    Clean with no hit: 0
-
+  counts = Counts { clean: 1, grey: 1, no_hit: 0 }
+  listing = """
     Best  f1 kHz  f2 kHz  Margin kHz  Two-signal  Three-signal
        1  153200  160150         665           1             4
 
@@ -527,21 +471,13 @@ test "--hits gives the two-signal hits first, and each kind by the frequency tha
     result = run_command(
       "site --first 153200:153200:25 --second 160150:160150:25 --mixes 12 --hits -o map.svg"
     )
-    expect result == CommandResult { stdout }
+    expect result == printed(counts, listing)
   })
 }
 
 test "--hits has each listed pair in turn, even one with none" with scenarios {
-  stdout = """
-    Clean pairs: 4 of 4
-    Dirty at order 1: 0
-    Dirty at order 2: 0
-    Dirty at order 3: 0
-    Dirty at order 4: 0
-    Dirty at order 5: 0
-    Clean with a two-signal hit: 3
-    Clean with no hit: 1
-
+  counts = Counts { clean: 4, grey: 3, no_hit: 1 }
+  listing = """
     Best  f1 kHz  f2 kHz  Margin kHz  Two-signal  Three-signal
        1    1206    5000         101           0             0
        2    1205    5000         100           1             0
@@ -566,21 +502,13 @@ test "--hits has each listed pair in turn, even one with none" with scenarios {
     write_file("site", "1000 5\n1100 5\n")
     result =
       run_command("site --first 1203:1206:1 --second 5000:5000:1 --mixes 3 --hits -o map.svg")
-    expect result == CommandResult { stdout }
+    expect result == printed(counts, listing)
   })
 }
 
 test "a repeated carrier has its widest guard, and a mix in two guards is two hits" with scenarios {
-  stdout = """
-    Clean pairs: 1 of 1
-    Dirty at order 1: 0
-    Dirty at order 2: 0
-    Dirty at order 3: 0
-    Dirty at order 4: 0
-    Dirty at order 5: 0
-    Clean with a two-signal hit: 1
-    Clean with no hit: 0
-
+  counts = Counts { clean: 1, grey: 1, no_hit: 0 }
+  listing = """
     Best  f1 kHz  f2 kHz  Margin kHz  Two-signal  Three-signal
        1    1053    7000          37           2             0
 
@@ -593,21 +521,13 @@ test "a repeated carrier has its widest guard, and a mix in two guards is two hi
     write_file("site", "1100 2\n1000 0\n1100 10\n1104 5\n1000 0\n")
     result =
       run_command("site --first 1053:1053:1 --second 7000:7000:1 --mixes 0 --hits -o map.ppm")
-    expect result == CommandResult { stdout }
+    expect result == printed(counts, listing)
   })
 }
 
 test "--hits gives a mix without its sign" with scenarios {
-  stdout = """
-    Clean pairs: 1 of 1
-    Dirty at order 1: 0
-    Dirty at order 2: 0
-    Dirty at order 3: 0
-    Dirty at order 4: 0
-    Dirty at order 5: 0
-    Clean with a two-signal hit: 1
-    Clean with no hit: 0
-
+  counts = Counts { clean: 1, grey: 1, no_hit: 0 }
+  listing = """
     Best  f1 kHz  f2 kHz  Margin kHz  Two-signal  Three-signal
        1    1000    5700         300           2             4
 
@@ -624,21 +544,13 @@ test "--hits gives a mix without its sign" with scenarios {
     write_file("site", "300 0\n2300 0\n9000 0\n")
     result =
       run_command("site --first 1000:1000:1 --second 5700:5700:1 --mixes 0 --hits -o map.svg")
-    expect result == CommandResult { stdout }
+    expect result == printed(counts, listing)
   })
 }
 
 test "2A + B and A + B + C are mixes too" with scenarios {
-  stdout = """
-    Clean pairs: 2 of 2
-    Dirty at order 1: 0
-    Dirty at order 2: 0
-    Dirty at order 3: 0
-    Dirty at order 4: 0
-    Dirty at order 5: 0
-    Clean with a two-signal hit: 1
-    Clean with no hit: 0
-
+  counts = Counts { clean: 2, grey: 1, no_hit: 0 }
+  listing = """
     Best  f1 kHz  f2 kHz  Margin kHz  Two-signal  Three-signal
        1  156400  160500         425           0             1
        2  151725  160500         375           1             0
@@ -658,7 +570,7 @@ test "2A + B and A + B + C are mixes too" with scenarios {
     result = run_command(
       "site --first 151725:156400:4675 --second 160500:160500:25 --mixes 12 --hits -o map.svg"
     )
-    expect result == CommandResult { stdout }
+    expect result == printed(counts, listing)
   })
 }
 
@@ -677,23 +589,12 @@ test "in a tie, the difference comes before the sum" with scenarios {
 }
 
 test "--hits adds nothing if no pair is listed" with scenarios {
-  stdout = """
-    Clean pairs: 0 of 3
-    Dirty at order 1: 3
-    Dirty at order 2: 0
-    Dirty at order 3: 0
-    Dirty at order 4: 0
-    Dirty at order 5: 0
-    Clean with a two-signal hit: 0
-    Clean with no hit: 0
-
-    No pair of two different frequencies is clean.
-
-    """
+  counts = Counts { clean: 0, dirty: [3, 0, 0, 0, 0], grey: 0, no_hit: 0 }
+  listing = "No pair of two different frequencies is clean.\n"
   with_tool(() => {
     write_file("site", "1000 5\n")
     result = run_command("site --first 995:1005:5 --second 2000:2000:1 --mixes 0 --hits -o map.svg")
-    expect result == CommandResult { stdout }
+    expect result == printed(counts, listing)
   })
 }
 
@@ -765,24 +666,10 @@ test "two equal frequencies are grey" with scenarios {
 
 const one_pair = "--first 153200:153200:25 --second 160150:160150:25"
 
-// All that's printed for one clean pair with --hits, given its row in the table and its list.
+// All that --hits prints for a plane of one grey pair, given its row in the table and its list.
 fn one_pair_result(row: Str, hits: Str) -> CommandResult {
-  stdout = """
-    Clean pairs: 1 of 1
-    Dirty at order 1: 0
-    Dirty at order 2: 0
-    Dirty at order 3: 0
-    Dirty at order 4: 0
-    Dirty at order 5: 0
-    Clean with a two-signal hit: 1
-    Clean with no hit: 0
-
-    Best  f1 kHz  f2 kHz  Margin kHz  Two-signal  Three-signal
-    {row}
-
-    {hits}
-    """
-  CommandResult { stdout }
+  heading = "Best  f1 kHz  f2 kHz  Margin kHz  Two-signal  Three-signal"
+  printed(Counts { clean: 1, grey: 1, no_hit: 0 }, "{heading}\n{row}\n\n{hits}")
 }
 
 test "--hits names a carrier, whether it's in the mix or is hit" with scenarios {
@@ -879,14 +766,8 @@ test "the number after 'gives' has no name, even if it's a carrier's" with scena
 }
 
 test "the counts and the table have no names" with scenarios {
-  stdout = """
-    Clean pairs: 4 of 6
-    Dirty at order 1: 0
-    Dirty at order 2: 0
-    Dirty at order 3: 2
-    Dirty at order 4: 0
-    Dirty at order 5: 0
-
+  counts = Counts { clean: 4, dirty: [0, 0, 2, 0, 0] }
+  listing = """
     Best  f1 kHz  f2 kHz  Margin kHz
        1  153150  153950          35
        2  153175  153950          30
@@ -897,53 +778,66 @@ test "the counts and the table have no names" with scenarios {
   with_tool(() => {
     write_file("site", "152480 50 paging\n153890 25 fire\n155340 25 ambulance\n")
     expect run_command("site --first 153150:153200:25 --second 153925:153950:25 -o map.ppm")
-      == CommandResult { stdout }
+      == printed(counts, listing)
   })
 }
 
 test "a name can't replace the guard, come first or hide a carrier" with scenarios {
   with_tool(() => {
-    command = "site {one_pair} -o map.ppm"
-    write_file("site", "152480 50 paging\n153890 fire\n")
-    expect run_command(command)
-      == refusal("site: line 2: the guard has to be a whole number of kHz, from 0 to 10^18")
-    write_file("site", "152480 50 paging\n\nfire 153890 25\n")
-    expect run_command(command)
-      == refusal("site: line 3: the frequency has to be a whole number of kHz, from 1 to 10^18")
-    write_file("site", "152480 50 paging\u{2028}153200 25 fire\n")
-    problem = "the line has an unusual kind of line break, which could hide a carrier"
-    expect run_command(command) == refusal("site: line 1: {problem}")
-    expect read_file_bytes("map.ppm") is none
+    check_refused(
+      "152480 50 paging\n153890 fire\n",
+      one_pair,
+      "line 2: the guard has to be a whole number of kHz, from 0 to 10^18",
+    )
+    check_refused(
+      "152480 50 paging\n\nfire 153890 25\n",
+      one_pair,
+      "line 3: the frequency has to be a whole number of kHz, from 1 to 10^18",
+    )
+    check_refused(
+      "152480 50 paging\u{2028}153200 25 fire\n",
+      one_pair,
+      "line 1: the line has an unusual kind of line break, which could hide a carrier",
+    )
   })
 }
 
+// If one of the lists below lost its carrier at 153890, this pair would be listed, right on it.
 const on_fire = "--first 153890:153890:1 --second 160150:160150:1"
 
 const stray_number =
   "the name has a number after a digit, as if two lines ran together or a number has a space in it"
 
-fn check_refused(list: Str, line: Int, reason: Str) {
+fn check_refused(list: Str, bands: Str, message: Str) {
   write_file("site", list)
-  expect run_command("site {on_fire} -o map.ppm") == refusal("site: line {line}: {reason}")
+  expect run_command("site {bands} -o map.ppm") == refusal("site: {message}")
   expect read_file_bytes("map.ppm") is none
 }
 
 test "two lines that run together are refused" with scenarios {
   with_tool(() => {
-    check_refused("# two lists, joined\n152480 50 paging153890 25 fire\n", 2, stray_number)
-    check_refused("152480 50 153890 25\n", 1, stray_number)
-    check_refused("152480 50 paging153890 -0 fire\n", 1, stray_number)
+    check_refused(
+      "# two lists, joined\n152480 50 paging153890 25 fire\n",
+      on_fire,
+      "line 2: {stray_number}",
+    )
+    check_refused("152480 50 153890 25\n", on_fire, "line 1: {stray_number}")
+    check_refused("152480 50 paging153890 -0 fire\n", on_fire, "line 1: {stray_number}")
   })
 }
 
 test "a spaced number or a unit is refused" with scenarios {
   with_tool(() => {
-    check_refused("152480 50 paging\n158730 25 channel 16\n153 890 25 fire\n", 3, stray_number)
-    check_refused("153000 1 000\n", 1, stray_number)
+    check_refused(
+      "152480 50 paging\n158730 25 channel 16\n153 890 25 fire\n",
+      on_fire,
+      "line 3: {stray_number}",
+    )
+    check_refused("153000 1 000\n", on_fire, "line 1: {stray_number}")
     check_refused(
       "153000 1 MHz\n",
-      1,
-      "the name begins with a unit, but the guard has to be in kHz",
+      on_fire,
+      "line 1: the name begins with a unit, but the guard has to be in kHz",
     )
   })
 }
@@ -951,7 +845,7 @@ test "a spaced number or a unit is refused" with scenarios {
 test "a name that has a NUL character is refused" with scenarios {
   with_tool(() => {
     list = "158730 25 police\n152480 50 paging{"\u{0}".repeat(11)}fire\n"
-    check_refused(list, 2, "the name has a NUL character, as in a damaged file")
+    check_refused(list, on_fire, "line 2: the name has a NUL character, as in a damaged file")
   })
 }
 
