@@ -40,7 +40,7 @@ Options is cli.Cli {
 
 type Failure = bad_input(Text) | too_many_pairs | write_failed(Text)
 
-type Format = svg | ppm
+pub type Format = svg | ppm
 
 fn format_of(file_name: Str) -> Format? {
   (_, extension) = file_name.cut_last('.')

@@ -1,4 +1,4 @@
-// These tests run the real main on a simulated machine.
+// Runs the real main on a simulated machine, for the tests in runs/.
 import server/scenarios { CommandResult, read_file, read_file_bytes, run_command, write_file }
 import ./model {
   Counts, Run, model_candidates, model_colors, model_grey, model_hit_lists, model_output,
@@ -7,22 +7,34 @@ import ./palette { shade }
 import ./ppm_reader { read_pixels }
 import ./samples { Few, FewCarriers, MixingSite, Name, SmallBand, TinyBand, numbers_of }
 
-const band_options = "--first 1000:1020:10 --second 1020:1030:10"
-const three_carriers = "152480 50\n153890 25\n155340 25\n"
+pub const band_options = "--first 1000:1020:10 --second 1020:1030:10"
+pub const one_pair = "--first 153200:153200:25 --second 160150:160150:25"
+pub const three_carriers = "152480 50\n153890 25\n155340 25\n"
 
-fn with_tool(scene: fn()) {
+// The machine starts with a list named "site", which has one carrier, at 1000 with a guard of 2.
+pub fn with_tool(scene: fn()) {
   scenarios.run(main, autostart: false, files: [("site", "1000 2\n")], scene)
 }
 
-fn printed(counts: Counts, listing: Str) -> CommandResult {
+pub fn write_site(carriers: [(Int, Int)]) {
+  write_file("site", carriers.map(((frequency, guard)) => "{frequency} {guard}\n").join(""))
+}
+
+pub fn printed(counts: Counts, listing: Str) -> CommandResult {
   CommandResult { stdout: counts.followed_by(listing) }
 }
 
-fn refusal(message: Str) -> CommandResult {
+// All that --hits prints for a plane of one grey pair, given its row in the table and its list.
+pub fn one_pair_result(row: Str, hits: Str) -> CommandResult {
+  heading = "Best  f1 kHz  f2 kHz  Margin kHz  Two-signal  Three-signal"
+  printed(Counts { clean: 1, grey: 1, no_hit: 0 }, "{heading}\n{row}\n\n{hits}")
+}
+
+pub fn refusal(message: Str) -> CommandResult {
   CommandResult { exit_code: 2, stderr: "clearance: {message}\n" }
 }
 
-fn saved_pixels(name: Str, width: Int, height: Int) -> List<Text> {
+pub fn saved_pixels(name: Str, width: Int, height: Int) -> List<Text> {
   image = read_file_bytes(name) else panic("it wasn't saved")
   read_pixels(image, width, height)
 }
@@ -56,26 +68,6 @@ test "each order has its own count" with scenarios {
     write_file("site", "1000 2\n2070 2\n4120 2\n")
     result = run_command("site --first 1000:1060:10 --second 1030:1070:10 --best 1 -o map.ppm")
     expect result == printed(counts, listing)
-  })
-}
-
-test "a list that can't be read is refused" with scenarios {
-  with_tool(() => {
-    expect run_command("missing {band_options} -o map.ppm")
-      == refusal("missing: no such file or folder")
-    write_file("site", "1000 2\n1500 12.5\n")
-    expect run_command("site {band_options} -o map.ppm")
-      == refusal("site: line 2: the guard has to be a whole number of kHz, from 0 to 10^18")
-    write_file("site", "")
-    expect run_command("site {band_options} -o map.ppm") == refusal("site: no carriers are listed")
-  })
-}
-
-test "a bad band is refused" with scenarios {
-  with_tool(() => {
-    result = run_command("site -o map.ppm --first 2:1:1 --second 1:2:1")
-    expect result.exit_code == 2
-    expect result.stderr.contains("--first must be LOW:HIGH:STEP")
   })
 }
 
@@ -191,107 +183,6 @@ test "a picture that can't be saved is an error" with scenarios {
   with_tool(() => {
     expect run_command("site {band_options} -o nowhere/map.ppm")
       == CommandResult { exit_code: 3, stderr }
-  })
-}
-
-fn size_refusal(size: Str, limit: Int) -> CommandResult {
-  advice = "narrow a band, widen a step or raise --max-pairs"
-  refusal("too many pairs: {size} is more than {limit}; {advice}")
-}
-
-test "a plane may have exactly --max-pairs pairs, and no more" with scenarios {
-  counts = Counts { clean: 4, dirty: [0, 0, 2, 0, 0] }
-  listing = """
-    Best  f1 kHz  f2 kHz  Margin kHz
-       1  153150  153950          35
-       2  153175  153950          30
-       3  153150  153925          10
-       4  153175  153925           5
-
-    """
-  with_tool(() => {
-    write_file("site", three_carriers)
-    command = "site --first 153150:153224:25 --second 153925:153950:25 -o map.ppm"
-    expect run_command("{command} --max-pairs 5") == size_refusal("3 by 2", 5)
-    expect read_file_bytes("map.ppm") is none
-    expect run_command("{command} --max-pairs 6") == printed(counts, listing)
-  })
-}
-
-test "the limit is 25 million by default, and a refusal keeps the old picture" with scenarios {
-  name = each("map.ppm", "map.svg")
-  with_tool(() => {
-    write_file(name, "an older picture")
-    expect run_command("site --first 136000:161000:5 --second 400000:424995:5 -o {name}")
-      == size_refusal("5001 by 5000", 25_000_000)
-    expect read_file(name) == "an older picture"
-  })
-}
-
-test "a plane is refused even if its size doesn't fit in 64 bits" with scenarios {
-  with_tool(() => {
-    expect run_command("site --first 1:4294967296:1 --second 1:4294967296:1 -o map.svg")
-      == size_refusal("4294967296 by 4294967296", 25_000_000)
-
-    most = 10.pow(18)
-    limit = each(most, Int.max_value())
-    expect run_command("site --first 1:{most}:1 --second 1:{most}:1 --max-pairs {limit} -o map.ppm")
-      == size_refusal("{most} by {most}", limit)
-  })
-}
-
-test "--max-pairs takes just a whole number of at least 1" with scenarios {
-  with_tool(() => {
-    command = "site --first 153150:153150:25 --second 153925:153925:25 -o map.ppm --max-pairs"
-    expect run_command("{command} {each(0, -1)}")
-      == refusal("--max-pairs: must be at least 1 (see --help)")
-    expect run_command("{command} {each("1.5", "25e6", "many")}")
-      == refusal("--max-pairs has to be an integer (see --help)")
-    expect run_command("{command} 9223372036854775808")
-      == refusal("--max-pairs is out of range (see --help)")
-    expect read_file_bytes("map.ppm") is none
-    expect run_command("{command} 1").exit_code == 0
-  })
-}
-
-test "--help lists --max-pairs, with its default" with scenarios {
-  with_tool(() => {
-    lines = run_command("--help").stdout.lines().map(line => copy line)
-    expect lines.any(line => line.contains("--max-pairs N") and line.contains("25000000"))
-  })
-}
-
-fn write_site(carriers: [(Int, Int)]) {
-  write_file("site", carriers.map(((frequency, guard)) => "{frequency} {guard}\n").join(""))
-}
-
-test "the limit refuses a larger plane, and changes nothing else" (
-  site: FewCarriers,
-  first: SmallBand,
-  second: SmallBand,
-  format: Format,
-  spare: Few,
-) with scenarios {
-  (width, height) = (first.steps + 1, second.steps + 1)
-  name = "map.{format.name}"
-  command = "site --first {first.band()} --second {second.band()} -o {name}"
-
-  with_tool(() => {
-    write_site(numbers_of(site))
-    usual = run_command(command)
-    picture = read_file_bytes(name) else panic("it wasn't saved")
-    expect usual.exit_code == 0
-
-    for limit in [max(width * height - 1 - spare, 1), width * height + spare, Int.max_value()] {
-      write_file(name, "an older picture")
-      result = run_command("{command} --max-pairs {limit}")
-      if width * height <= limit {
-        expect result == usual and read_file_bytes(name) == picture
-      } else {
-        expect result == size_refusal("{width} by {height}", limit)
-        expect read_file(name) == "an older picture"
-      }
-    }
   })
 }
 
@@ -427,27 +318,6 @@ test "it says when every clean pair clashes" with scenarios {
       "site --first 160000:160001:1 --second 160000:160001:1 --mixes 12 --hits -o map.svg"
     )
     expect result == printed(counts, listing)
-  })
-}
-
-test "--mixes takes just a guard" with scenarios {
-  with_tool(() => {
-    command = "site {band_options} -o map.ppm --mixes"
-    expect run_command("{command} {each(-1, max_khz + 1)}")
-      == refusal("--mixes: must be from 0 to 10^18 kHz (see --help)")
-    expect run_command("{command} {each("12.5", "wide")}")
-      == refusal("--mixes has to be an integer (see --help)")
-    expect read_file_bytes("map.ppm") is none
-    expect run_command("{command} {each(0, max_khz)}").exit_code == 0
-  })
-}
-
-test "--max-pairs applies with --mixes too" with scenarios {
-  with_tool(() => {
-    command = "site {band_options} --mixes 1 -o map.ppm --max-pairs"
-    expect run_command("{command} 5") == size_refusal("3 by 2", 5)
-    expect read_file_bytes("map.ppm") is none
-    expect run_command("{command} 6").exit_code == 0
   })
 }
 
@@ -598,23 +468,6 @@ test "--hits adds nothing if no pair is listed" with scenarios {
   })
 }
 
-test "--hits without --mixes is refused" with scenarios {
-  with_tool(() => {
-    write_file("site", "1000 5\n1100 5\n")
-    expect run_command("site --first 1203:1206:1 --second 5000:5000:1 --hits -o map.svg")
-      == refusal("--hits needs --mixes (see --help)")
-    expect read_file("map.svg") is none
-  })
-}
-
-test "--help describes --mixes and --hits" with scenarios {
-  with_tool(() => {
-    lines = run_command("--help").stdout.lines().map(line => copy line)
-    expect lines.any(line => line.contains("--mixes GUARD") and line.contains("rank by mixes"))
-    expect lines.any(line => line.contains("--hits") and line.contains("each listed pair's hits"))
-  })
-}
-
 test "with --mixes, the output and the PPM match the model" (
   site: MixingSite,
   guard: Few,
@@ -662,14 +515,6 @@ test "two equal frequencies are grey" with scenarios {
     expect run_command("{command} --mixes 12").exit_code == 0
     expect saved_pixels("map.ppm", 1, 2) == [model_grey, model_grey]
   })
-}
-
-const one_pair = "--first 153200:153200:25 --second 160150:160150:25"
-
-// All that --hits prints for a plane of one grey pair, given its row in the table and its list.
-fn one_pair_result(row: Str, hits: Str) -> CommandResult {
-  heading = "Best  f1 kHz  f2 kHz  Margin kHz  Two-signal  Three-signal"
-  printed(Counts { clean: 1, grey: 1, no_hit: 0 }, "{heading}\n{row}\n\n{hits}")
 }
 
 test "--hits names a carrier, whether it's in the mix or is hit" with scenarios {
@@ -782,73 +627,6 @@ test "the counts and the table have no names" with scenarios {
   })
 }
 
-test "a name can't replace the guard, come first or hide a carrier" with scenarios {
-  with_tool(() => {
-    check_refused(
-      "152480 50 paging\n153890 fire\n",
-      one_pair,
-      "line 2: the guard has to be a whole number of kHz, from 0 to 10^18",
-    )
-    check_refused(
-      "152480 50 paging\n\nfire 153890 25\n",
-      one_pair,
-      "line 3: the frequency has to be a whole number of kHz, from 1 to 10^18",
-    )
-    check_refused(
-      "152480 50 paging\u{2028}153200 25 fire\n",
-      one_pair,
-      "line 1: the line has an unusual kind of line break, which could hide a carrier",
-    )
-  })
-}
-
-// If one of the lists below lost its carrier at 153890, this pair would be listed, right on it.
-const on_fire = "--first 153890:153890:1 --second 160150:160150:1"
-
-const stray_number =
-  "the name has a number after a digit, as if two lines ran together or a number has a space in it"
-
-fn check_refused(list: Str, bands: Str, message: Str) {
-  write_file("site", list)
-  expect run_command("site {bands} -o map.ppm") == refusal("site: {message}")
-  expect read_file_bytes("map.ppm") is none
-}
-
-test "two lines that run together are refused" with scenarios {
-  with_tool(() => {
-    check_refused(
-      "# two lists, joined\n152480 50 paging153890 25 fire\n",
-      on_fire,
-      "line 2: {stray_number}",
-    )
-    check_refused("152480 50 153890 25\n", on_fire, "line 1: {stray_number}")
-    check_refused("152480 50 paging153890 -0 fire\n", on_fire, "line 1: {stray_number}")
-  })
-}
-
-test "a spaced number or a unit is refused" with scenarios {
-  with_tool(() => {
-    check_refused(
-      "152480 50 paging\n158730 25 channel 16\n153 890 25 fire\n",
-      on_fire,
-      "line 3: {stray_number}",
-    )
-    check_refused("153000 1 000\n", on_fire, "line 1: {stray_number}")
-    check_refused(
-      "153000 1 MHz\n",
-      on_fire,
-      "line 1: the name begins with a unit, but the guard has to be in kHz",
-    )
-  })
-}
-
-test "a name that has a NUL character is refused" with scenarios {
-  with_tool(() => {
-    list = "158730 25 police\n152480 50 paging{"\u{0}".repeat(11)}fire\n"
-    check_refused(list, on_fire, "line 2: the name has a NUL character, as in a damaged file")
-  })
-}
-
 test "a name may still have numbers, and a comment may have any" with scenarios {
   hits = """
     Hits of 153200 and 160150:
@@ -866,12 +644,6 @@ test "a name may still have numbers, and a comment may have any" with scenarios 
     )
     expect run_command("site {one_pair} --mixes 12 --hits -o map.ppm")
       == one_pair_result("   1  153200  160150         665           1             4", hits)
-  })
-}
-
-test "--help describes names" with scenarios {
-  with_tool(() => {
-    expect run_command("--help").stdout.contains("A name may follow the guard")
   })
 }
 
