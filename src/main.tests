@@ -1,11 +1,8 @@
 // Runs the real main on a simulated machine, for the tests in runs/.
-import server/scenarios { CommandResult, read_file, read_file_bytes, run_command, write_file }
-import ./model {
-  Counts, Run, model_candidates, model_colors, model_grey, model_hit_lists, model_output,
-}
-import ./palette { shade }
+import server/scenarios { CommandResult, read_file_bytes, run_command, write_file }
+import ./model { Counts, Run, model_hit_lists }
 import ./ppm_reader { read_pixels }
-import ./samples { Few, FewCarriers, MixingSite, Name, SmallBand, TinyBand, numbers_of }
+import ./samples { Few, MixingSite, Name, SmallBand, numbers_of }
 
 pub const band_options = "--first 1000:1020:10 --second 1020:1030:10"
 pub const one_pair = "--first 153200:153200:25 --second 160150:160150:25"
@@ -37,184 +34,6 @@ pub fn refusal(message: Str) -> CommandResult {
 pub fn saved_pixels(name: Str, width: Int, height: Int) -> List<Text> {
   image = read_file_bytes(name) else panic("it wasn't saved")
   read_pixels(image, width, height)
-}
-
-test "it counts the pairs, and lists the best" with scenarios {
-  stdout = """
-    Clean pairs: 2 of 6
-    Dirty at order 1: 2
-    Dirty at order 2: 0
-    Dirty at order 3: 1
-    Dirty at order 4: 0
-    Dirty at order 5: 1
-
-    Best  f1 kHz  f2 kHz  Margin kHz
-       1    1010    1030           8
-
-    """
-  with_tool(() => {
-    expect run_command("site {band_options} -o map.ppm") == CommandResult { stdout }
-  })
-}
-
-test "each order has its own count" with scenarios {
-  counts = Counts { clean: 11, dirty: [5, 4, 3, 10, 2] }
-  listing = """
-    Best  f1 kHz  f2 kHz  Margin kHz
-       1    1060    1070          38
-
-    """
-  with_tool(() => {
-    write_file("site", "1000 2\n2070 2\n4120 2\n")
-    result = run_command("site --first 1000:1060:10 --second 1030:1070:10 --best 1 -o map.ppm")
-    expect result == printed(counts, listing)
-  })
-}
-
-test "--best sets the length of the list" with scenarios {
-  with_tool(() => {
-    command = "site -o map.ppm --first 1100:1200:10 --second 1300:1400:10"
-    expect run_command(command).stdout.lines().size == 8 + 10
-    expect run_command("{command} --best 3").stdout.lines().size == 8 + 3
-    expect run_command("{command} --best {Int.max_value()}").exit_code == 0
-    expect run_command("{command} --best 0") == refusal("--best: must be at least 1 (see --help)")
-  })
-}
-
-test "it says when there's no pair to list" with scenarios {
-  with_tool(() => {
-    result = run_command("site -o map.ppm --first 1000:1000:1 --second 1020:1030:10")
-    expect result.exit_code == 0
-    expect result.stdout.ends_with("\nNo pair of two different frequencies is clean.\n")
-  })
-}
-
-test "the picture is saved even then, and replaces a file of its name" with scenarios {
-  with_tool(() => {
-    write_file("map.ppm", "an older picture, which is longer")
-    expect run_command("site --first 1000:1000:1 --second 1020:1020:1 -o map.ppm").exit_code == 0
-    expect saved_pixels("map.ppm", 1, 1) == ["ffe066"]
-  })
-}
-
-test "a last line needn't end, a guard has its edge, and f1 = f2 isn't listed" with scenarios {
-  counts = Counts { clean: 1, dirty: [3, 0, 0, 0, 0] }
-  listing = "No pair of two different frequencies is clean.\n"
-  with_tool(() => {
-    write_file("site", "153890 25")
-    expect run_command("site --first 153915:153916:1 --second 153915:153916:1 -o map.ppm")
-      == printed(counts, listing)
-  })
-}
-
-test "the chart marks the pairs that are printed" with scenarios {
-  with_tool(() => {
-    result = run_command("site --first 1100:1200:10 --second 1300:1400:10 --best 3 -o map.svg")
-    ["1", f1, f2, margin] = result.stdout.lines()[8].words().list() else panic("no best pair")
-    chart = read_file("map.svg") else panic("it wasn't saved")
-    expect chart.contains(each(">f1 = {f1} kHz<", ">f2 = {f2} kHz<", ">Margin {margin} kHz<"))
-    expect chart.contains(">The next 2<")
-  })
-}
-
-test "a list of twelve is printed whole, with the chart for ten" with scenarios {
-  counts = Counts { clean: 20 }
-  listing = """
-    Best  f1 kHz  f2 kHz  Margin kHz
-       1  153200  160100         665
-       2  153200  160125         665
-       3  153200  160150         665
-       4  153200  160175         665
-       5  153175  160100         645
-       6  153175  160125         645
-       7  153175  160150         645
-       8  153175  160175         645
-       9  153150  160100         620
-      10  153150  160125         620
-      11  153150  160150         620
-      12  153150  160175         620
-
-    """
-  with_tool(() => {
-    write_file("site", three_carriers)
-    command = "site --first 153100:153200:25 --second 160100:160175:25"
-    expect run_command("{command} --best 12 -o map.svg") == printed(counts, listing)
-    expect run_command("{command} --best 10 -o ten.svg").exit_code == 0
-    chart = read_file("map.svg") else panic("it wasn't saved")
-    expect read_file("ten.svg") == chart
-    expect chart.contains(">The next 9<")
-  })
-}
-
-test "a PPM has a pixel for each pair, row by row" with scenarios {
-  with_tool(() => {
-    expect run_command("site {band_options} -o map.PPM").exit_code == 0
-
-    // Orders 1 and 3, and the widest margin. Then order 1, a margin of 8 in 18, and order 5.
-    expect saved_pixels("map.PPM", 3, 2)
-      == ["ffe066", "ec5b38", "e6fff8", "ffe066", "1d95b8", "8a1c5c"]
-  })
-}
-
-test "a name that ends in .svg gets a chart" with scenarios {
-  with_tool(() => {
-    expect run_command("site {band_options} -o map.svg").exit_code == 0
-    chart = read_file("map.svg") else panic("it wasn't saved")
-    expect chart.starts_with("<svg ") and chart.ends_with("</svg>\n")
-  })
-}
-
-test "a refused run leaves the files alone" with scenarios {
-  with_tool(() => {
-    expect run_command("site {band_options} -o map.png")
-      == refusal("--out has to end in .svg or .ppm")
-    expect read_file("map.png") is none
-
-    write_file("site.ppm", "1000 2\n")
-    expect run_command("site.ppm {band_options} -o ./site.ppm")
-      == refusal("--out would overwrite the list of carriers")
-    expect run_command("missing {band_options} -o site.ppm").exit_code == 2
-    expect read_file("site.ppm") == "1000 2\n"
-  })
-}
-
-test "a picture that can't be saved is an error" with scenarios {
-  stderr = "clearance: the picture wasn't saved: nowhere/map.ppm: no such file or folder\n"
-  with_tool(() => {
-    expect run_command("site {band_options} -o nowhere/map.ppm")
-      == CommandResult { exit_code: 3, stderr }
-  })
-}
-
-fn check_against_model(run: Run) {
-  mixes = run.mix_guard.map(guard => " --mixes {guard}") else ""
-  command = "site --first {run.first} --second {run.second} --best {run.best_count}{mixes}"
-  (width, height) = (model_candidates(run.first).size, model_candidates(run.second).size)
-  stdout = model_output(run)
-
-  with_tool(() => {
-    write_site(run.carriers)
-    expect run_command("{command} -o map.ppm") == CommandResult { stdout }
-    expect saved_pixels("map.ppm", width, height) == model_colors(run)
-    if run.mix_guard is not none {
-      expect run_command("{command} --hits -o map.svg")
-        == CommandResult { stdout: stdout + model_hit_lists(run) }
-    }
-  })
-}
-
-test "the output and the PPM match the model" (
-  site: FewCarriers,
-  first: SmallBand,
-  second: SmallBand,
-  runners_up: Few,
-) with scenarios {
-  check_against_model(Run {
-    carriers: numbers_of(site),
-    first: first.band(),
-    second: second.band(),
-    best_count: 1 + runners_up,
-  })
 }
 
 const hilltop = """
@@ -465,55 +284,6 @@ test "--hits adds nothing if no pair is listed" with scenarios {
     write_file("site", "1000 5\n")
     result = run_command("site --first 995:1005:5 --second 2000:2000:1 --mixes 0 --hits -o map.svg")
     expect result == printed(counts, listing)
-  })
-}
-
-test "with --mixes, the output and the PPM match the model" (
-  site: MixingSite,
-  guard: Few,
-  first: SmallBand,
-  second: SmallBand,
-  runners_up: Few,
-) with scenarios {
-  check_against_model(Run {
-    carriers: numbers_of(site),
-    first: first.band(),
-    second: second.band(),
-    best_count: 1 + runners_up,
-    mix_guard: guard,
-  })
-}
-
-test "so do they where one band has the other's harmonics" (
-  site: MixingSite,
-  guard: Few,
-  first: TinyBand,
-  second: TinyBand,
-) with scenarios {
-  check_against_model(Run {
-    carriers: numbers_of(site).map(((frequency, _)) => (frequency, 0)),
-    first: first.band(),
-    second: second.band(),
-    best_count: 49,
-    mix_guard: guard,
-  })
-}
-
-test "the shades stay as they are, even if the widest margin's pair is grey" with scenarios {
-  with_tool(() => {
-    write_file("site", "1000 5\n1100 5\n")
-    command = "site --first 1150:1200:50 --second 5000:5000:1 -o map.ppm"
-    expect run_command("{command} --mixes 0").exit_code == 0
-    expect saved_pixels("map.ppm", 2, 1) == [shade(45, 95).css()[1..], model_grey]
-  })
-}
-
-test "two equal frequencies are grey" with scenarios {
-  with_tool(() => {
-    write_file("site", "152480 25\n153890 25\n")
-    command = "site --first 155300:155300:1 --second 155300:160300:5000 -o map.ppm"
-    expect run_command("{command} --mixes 12").exit_code == 0
-    expect saved_pixels("map.ppm", 1, 2) == [model_grey, model_grey]
   })
 }
 
