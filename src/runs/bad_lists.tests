@@ -26,6 +26,10 @@ test "a list that can't be read is refused" with scenarios {
   })
 }
 
+test "a list of just comments and blank lines is refused" with scenarios {
+  with_tool(() => check_refused("# nothing here yet\n\n", one_pair, "no carriers are listed"))
+}
+
 test "a name can't replace the guard, come first or hide a carrier" with scenarios {
   with_tool(() => {
     check_refused(
@@ -55,6 +59,13 @@ test "two lines that run together are refused" with scenarios {
     )
     check_refused("152480 50 153890 25\n", on_fire, "line 1: {stray_number}")
     check_refused("152480 50 paging153890 -0 fire\n", on_fire, "line 1: {stray_number}")
+  })
+}
+
+test "-0 is a number in a name, on any line" with scenarios {
+  with_tool(() => {
+    list = "158730 25 police\n152480 50 paging153890 -0 fire\n"
+    check_refused(list, one_pair, "line 2: {stray_number}")
   })
 }
 

@@ -63,6 +63,24 @@ test "a last line needn't end, a guard has its edge, and f1 = f2 isn't listed" w
   })
 }
 
+test "a spreadsheet's list may have a byte-order mark, and end its lines with CR" with scenarios {
+  listing = """
+    Best  f1 kHz  f2 kHz  Margin kHz
+       1  153175  153200         595
+       2  153225  153200         590
+       3  153175  153150         570
+       4  153225  153175         540
+       5  153200  153150         520
+       6  153225  153150         470
+
+    """
+  with_tool(() => {
+    write_file("site", "\u{feff}# from a spreadsheet\r152480 50 # paging\r153890 25\r155340 25\r")
+    expect run_command("site --first 153175:153225:25 --second 153150:153200:25 -o map.svg")
+      == printed(Counts { clean: 9 }, listing)
+  })
+}
+
 test "a list of twelve is printed whole, with the chart for ten" with scenarios {
   counts = Counts { clean: 20 }
   listing = """

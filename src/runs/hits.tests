@@ -140,6 +140,46 @@ test "in a tie, the difference comes before the sum" with scenarios {
   })
 }
 
+test "the largest frequencies are exact, and widen the table's columns" with scenarios {
+  listing = """
+    Best              f1 kHz              f2 kHz  Margin kHz  Two-signal  Three-signal
+       1  999999999999999993  500000000000001000           6           2             0
+
+    Hits of 999999999999999993 and 500000000000001000:
+    2*999999999999999993 - 1000000000000000000 (top) gives 999999999999999986, on 999999999999999986
+    2*999999999999999993 - 999999999999999986 gives 1000000000000000000, on 1000000000000000000 (top)
+
+    """
+  with_tool(() => {
+    write_file("site", "1000000000000000000 0 top\n999999999999999986 1\n")
+    first = "999999999999999993:999999999999999993:1"
+    second = "500000000000001000:500000000000001000:1"
+    expect run_command("site --first {first} --second {second} --mixes 0 --hits -o map.ppm")
+      == printed(Counts { clean: 1, grey: 1, no_hit: 0 }, listing)
+  })
+}
+
+test "a carrier or its harmonic in a new frequency's guard isn't a hit" with scenarios {
+  listing = """
+    Best  f1 kHz  f2 kHz  Margin kHz  Two-signal  Three-signal
+       1  304960  160150        7665           0             0
+       2  152490  160150           5           0             0
+
+    Hits of 304960 and 160150:
+    none
+
+    Hits of 152490 and 160150:
+    none
+
+    """
+  with_tool(() => {
+    write_file("site", "152480 5\n")
+    bands = "--first 152490:304960:152470 --second 160150:160150:25"
+    expect run_command("site {bands} --mixes 12 --hits -o map.ppm")
+      == printed(Counts { clean: 2, grey: 0, no_hit: 2 }, listing)
+  })
+}
+
 test "--hits adds nothing if no pair is listed" with scenarios {
   counts = Counts { clean: 0, dirty: [3, 0, 0, 0, 0], grey: 0, no_hit: 0 }
   listing = "No pair of two different frequencies is clean.\n"

@@ -94,6 +94,19 @@ test "a repeated frequency has each of its names once, whichever guard is widest
   })
 }
 
+test "names differ by their capitals, and a control character isn't printed" with scenarios {
+  hits = """
+    Hits of 153200 and 160150:
+    2*153200 - 153890 (fire, Fire) gives 152510, on 152480 (pag\u{fffd}ing)
+
+    """
+  with_tool(() => {
+    write_file("site", "152480 50 pag\u{1b}ing\n153890 25 fire\n153890 25 Fire\n")
+    expect run_command("site {one_pair} --mixes 12 --hits -o map.ppm")
+      == one_pair_result("   1  153200  160150         665           1             0", hits)
+  })
+}
+
 test "the number after 'gives' has no name, even if it's a carrier's" with scenarios {
   hits = """
     Hits of 152000 and 158300:

@@ -1,6 +1,6 @@
 // The picture that's saved, and the files that are left alone.
-import server/scenarios { CommandResult, read_file, run_command, write_file }
-import /src/main { band_options, refusal, saved_pixels, with_tool }
+import server/scenarios { CommandResult, read_file, read_file_bytes, run_command, write_file }
+import /src/main { band_options, one_pair, refusal, saved_pixels, with_tool }
 import /src/model { model_grey }
 import /src/palette { shade }
 
@@ -73,10 +73,24 @@ test "a refused run leaves the files alone" with scenarios {
   })
 }
 
+test "a chart isn't saved over the list either" with scenarios {
+  with_tool(() => {
+    write_file("site.svg", "152480 50\n")
+    expect run_command("site.svg {one_pair} -o ./site.svg")
+      == refusal("--out would overwrite the list of carriers")
+    expect read_file("site.svg") == "152480 50\n"
+  })
+}
+
 test "a picture that can't be saved is an error" with scenarios {
   stderr = "clearance: the picture wasn't saved: nowhere/map.ppm: no such file or folder\n"
   with_tool(() => {
     expect run_command("site {band_options} -o nowhere/map.ppm")
       == CommandResult { exit_code: 3, stderr }
+
+    write_file("site", "152480 50\n")
+    expect run_command("site {one_pair} -o nowhere/map.ppm")
+      == CommandResult { exit_code: 3, stderr }
+    expect read_file_bytes("nowhere/map.ppm") is none
   })
 }
