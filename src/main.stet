@@ -9,6 +9,7 @@ import ./ppm
 import ./ranking
 import ./report
 import ./site { max_khz }
+import ./studies { list_hits_of }
 import ./svg
 
 // Maps the pairs of new frequencies whose products, up to fifth order, miss every existing carrier.
@@ -116,9 +117,9 @@ fn run(options: Options) {
   text = "{counts}\n{report.best_table(plane, tally, best)}"
   io.with_stdout(add => {
     add(text)
-    if options.hits and plane.mixes is not none {
+    if options.hits {
       for pair in best {
-        add(report.hit_list(pair, plane.hits_of(pair.f1, pair.f2), list.names))
+        add(report.hit_list(pair, list_hits_of(plane, pair.f1, pair.f2), list.names))
       }
     }
   }) catch e {

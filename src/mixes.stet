@@ -203,7 +203,8 @@ pub fn Mixes.new(site: Site, guard: Guard, first: Band, second: Band) -> Mixes {
   Mixes { existing, guard, first, second, is_by_row, lines }
 }
 
-// This only means something for a pair that has two frequencies of its own.
+// The numbers of hits at a place in the plane. They only mean something for a pair that has two
+// frequencies of its own.
 pub fn Mixes.count_at(self, x: Int, y: Int) -> HitCount {
   require 0 <= x < @first.count(), 0 <= y < @second.count()
   spec a = candidate(@first, x, @guard)
@@ -213,6 +214,14 @@ pub fn Mixes.count_at(self, x: Int, y: Int) -> HitCount {
   }
 
   if @is_by_row { @lines[y][x] } else { @lines[x][y] }
+}
+
+// The same numbers, by the pair's frequencies.
+pub fn Mixes.count_of(self, f1: Frequency, f2: Frequency) -> HitCount {
+  require @first.has(f1), @second.has(f2)
+  claim never panics
+
+  @count_at(@first.index_of(f1), @second.index_of(f2))
 }
 
 // A new transmitter at this frequency.

@@ -2,6 +2,7 @@
 // apart for people who confuse red and green.
 import shading { Rgb, srgb }
 import ./planes { Plane }
+import ./studies { is_grey_spec, study_at }
 import ./verdicts { Margin, Order, Verdict }
 
 // A colour as it's saved, in sRGB.
@@ -80,12 +81,12 @@ pub const grey = Pixel { red: 0x80, green: 0x80, blue: 0x80 }
 pub fn pixel_at(plane: Plane, x: Int, y: Int, widest_margin: Int) -> Pixel {
   require 0 <= y < plane.rows.size, 0 <= x < plane.rows[y].size
   require if plane.rows[y][x] is :clean(margin) { margin <= widest_margin }
-  claim (result == grey) == plane.should_be_grey(x, y)
+  claim (result == grey) == is_grey_spec(plane, x, y)
   claim result == grey or result == pixel_for(plane.rows[y][x], widest_margin)
   claim if result == grey { plane.rows[y][x] is :clean(_) }
   claim never panics
 
-  if plane.is_grey(x, y) { return grey }
+  if study_at(plane, x, y).is_grey() { return grey }
   pixel_for(plane.rows[y][x], widest_margin)
 }
 

@@ -1,10 +1,9 @@
 // The verdicts for all the candidate pairs.
 import ./bands { Band }
-import ./hit_sums { either_may_join_first }
-import ./hits { Hits, list_hits }
-import ./mixes { HitCount, Mixes }
-import ./site { Carrier, Frequency, Guard, Site, are_apart, are_merged }
-import ./verdicts { Verdict, interferes, is_right, judge }
+import ./mixes { Mixes }
+import ./site { Guard, Site, are_merged }
+import ./studies { has_no_hit_spec, is_grey_spec, study_at }
+import ./verdicts { Verdict, is_right, judge }
 
 // The first frequency goes across, and the second goes down.
 pub type Plane {
@@ -35,95 +34,6 @@ pub fn Plane.new(site: Site, first: Band, second: Band, mix_guard: Guard? = none
 
   mixes = mix_guard.map(guard => Mixes(site, guard, first, second))
   Plane { site, first, second, rows, mixes }
-}
-
-// The numbers of hits of a clean pair of two different candidates. Without mixes, they're 0.
-pub fn Plane.hit_count(self, f1: Frequency, f2: Frequency) -> HitCount {
-  require @first.has(f1), @second.has(f2)
-  claim if @mixes is none { result == HitCount {} }
-  claim never panics
-
-  mixes = @mixes else return HitCount {}
-  mixes.count_at(@first.index_of(f1), @second.index_of(f2))
-}
-
-// With mixes, whether either frequency or one of its harmonics is within the other's guard.
-pub spec fn Plane.has_clash(self, f1: Int, f2: Int) -> Bool {
-  @mixes is some(mixes) and any times in 1..=5 {
-    (times * f1 - f2).abs() <= mixes.guard or (times * f2 - f1).abs() <= mixes.guard
-  }
-}
-
-pub fn Plane.clashes(self, f1: Frequency, f2: Frequency) -> Bool {
-  claim result == @has_clash(f1, f2)
-  claim never panics
-
-  mixes = @mixes else return false
-
-  // The higher frequency's harmonics only get farther from the lower one.
-  (low, high) = (min(f1, f2), max(f1, f2))
-  for times in 1..=5 {
-    if (times * low - high).abs() <= mixes.guard { return true }
-  }
-
-  false
-}
-
-// Mixes are only studied for a clean pair of two different candidates.
-pub spec fn Plane.studies(self, f1: Frequency, f2: Frequency) -> Bool {
-  @mixes is not none
-    and @first.has(f1)
-    and @second.has(f2)
-    and f1 != f2
-    and not interferes(@site.carriers, f1, f2)
-}
-
-pub fn Plane.hits_of(self, f1: Frequency, f2: Frequency) -> Hits {
-  proved require @studies(f1, f2)
-  claim if @mixes is some(mixes) {
-    result.are_exact(
-      @site.carriers,
-      Carrier { frequency: f1, guard: mixes.guard },
-      Carrier { frequency: f2, guard: mixes.guard },
-    )
-  }
-
-  claim result.are_in_order()
-  claim result.two_signal.size == @hit_count(f1, f2).two_signal
-  claim result.three_signal.size == @hit_count(f1, f2).three_signal
-
-  mixes = @mixes else panic("there are no mixes")
-  list_hits(mixes.existing, mixes.transmitter(f1), mixes.transmitter(f2))
-}
-
-// The two planes may be the same one, or have any other bands.
-pub proof fn swapping_keeps_the_hits(plane: Plane, other: Plane, a: Frequency, b: Frequency) {
-  require plane.studies(a, b), other.studies(b, a)
-  require plane.mixes is some(ours)
-    and other.mixes is some(theirs)
-    and ours.existing == theirs.existing
-    and ours.guard == theirs.guard
-  claim plane.hit_count(a, b) == other.hit_count(b, a)
-
-  if plane.mixes is some(mixes) {
-    prove are_apart(mixes.existing + [mixes.transmitter(a)] + [mixes.transmitter(b)])
-    prove are_apart(mixes.existing + [mixes.transmitter(b)] + [mixes.transmitter(a)])
-    either_may_join_first(mixes.existing, mixes.transmitter(a), mixes.transmitter(b))
-  }
-}
-
-// The hits at a place in the plane, if its pair is studied.
-pub fn Plane.hits_at(self, x: Int, y: Int) -> HitCount? {
-  require 0 <= x < @first.count(), 0 <= y < @second.count()
-  spec f1 = @first.at(x)
-  spec f2 = @second.at(y)
-  claim (result is not none) == @studies(f1, f2)
-  claim if result is some(hits) { hits == @hit_count(f1, f2) }
-  claim never panics
-
-  mixes = try @mixes
-  if @rows[y][x] is :dirty(_) or @first.at(x) == @second.at(y) { return none }
-  mixes.count_at(x, y)
 }
 
 // The number of pairs may not fit in an Int.
@@ -213,40 +123,13 @@ pub fn Plane.tally(self) -> Tally {
 // How many clean pairs clash or have a two-signal hit, and how many others have no hit at all.
 pub data HitTally { grey: Int = 0, no_hit: Int = 0 }
 
-pub spec fn Plane.should_be_grey(self, x: Int, y: Int) -> Bool {
-  0 <= x < @first.count()
-    and 0 <= y < @second.count()
-    and @rows[y][x] is :clean(_)
-    and (@has_clash(@first.at(x), @second.at(y))
-      or (@hits_at(x, y) is some(hits) and hits.two_signal > 0))
-}
-
-pub fn Plane.is_grey(self, x: Int, y: Int) -> Bool {
-  require 0 <= x < @first.count(), 0 <= y < @second.count()
-  claim result == @should_be_grey(x, y)
-  claim never panics
-
-  if @mixes is none or @rows[y][x] is :dirty(_) { return false }
-  if @clashes(@first.at(x), @second.at(y)) { return true }
-  @hits_at(x, y) is some(hits) and hits.two_signal > 0
-}
-
-spec fn Plane.has_no_hit(self, x: Int, y: Int) -> Bool {
-  0 <= x < @first.count()
-    and 0 <= y < @second.count()
-    and not @has_clash(@first.at(x), @second.at(y))
-    and @hits_at(x, y) is some(hits)
-    and hits.two_signal == 0
-    and hits.three_signal == 0
-}
-
 // Those numbers, for the rows above this one.
 pub spec fn Plane.grey_count(self, end: Int) -> Int {
-  range_list(0, end).sum(y => range_list(0, @first.count()).count(x => @should_be_grey(x, y)))
+  range_list(0, end).sum(y => range_list(0, @first.count()).count(x => is_grey_spec(self, x, y)))
 }
 
 pub spec fn Plane.no_hit_count(self, end: Int) -> Int {
-  range_list(0, end).sum(y => range_list(0, @first.count()).count(x => @has_no_hit(x, y)))
+  range_list(0, end).sum(y => range_list(0, @first.count()).count(x => has_no_hit_spec(self, x, y)))
 }
 
 pub fn Plane.hit_tally(self) -> HitTally {
@@ -259,15 +142,13 @@ pub fn Plane.hit_tally(self) -> HitTally {
 
     for x in 0..row.size {
       invariant tally.grey
-        == @grey_count(y) + range_list(0, x).count(left => @should_be_grey(left, y))
+        == @grey_count(y) + range_list(0, x).count(left => is_grey_spec(self, left, y))
       invariant tally.no_hit
-        == @no_hit_count(y) + range_list(0, x).count(left => @has_no_hit(left, y))
+        == @no_hit_count(y) + range_list(0, x).count(left => has_no_hit_spec(self, left, y))
 
-      if @is_grey(x, y) {
-        tally.grey += 1
-      } else if @hits_at(x, y) == HitCount {} {
-        tally.no_hit += 1
-      }
+      study = study_at(self, x, y)
+      if study.is_grey() { tally.grey += 1 }
+      if study.has_no_hit() { tally.no_hit += 1 }
     }
   }
 

@@ -1,6 +1,7 @@
 // Chooses the best clean pairs, which are those with the fewest hits and then the widest margins.
-import ./planes { Plane, swapping_keeps_the_hits }
+import ./planes { Plane }
 import ./site { Frequency }
+import ./studies { clashes, clashes_spec, swapping_keeps_the_hits }
 import ./verdicts { Margin, interferes, is_right, one_verdict_is_right }
 
 pub data Pair { f1: Frequency, f2: Frequency, margin: Margin }
@@ -9,7 +10,7 @@ pub data Pair { f1: Frequency, f2: Frequency, margin: Margin }
 // has a pair both ways round, it's listed once, with its lower frequency first.
 fn is_listable(plane: Plane, f1: Frequency, f2: Frequency) -> Bool {
   has_mirror = plane.first.has(f2) and plane.second.has(f1)
-  (f1 < f2 or (f1 > f2 and not has_mirror)) and not plane.clashes(f1, f2)
+  (f1 < f2 or (f1 > f2 and not has_mirror)) and not clashes(plane, f1, f2)
 }
 
 // A clean pair of two different candidates that don't clash, with its true margin. The claims
@@ -19,17 +20,19 @@ spec fn is_sound(plane: Plane, pair: Pair) -> Bool {
   plane.first.has(pair.f1)
     and plane.second.has(pair.f2)
     and pair.f1 != pair.f2
-    and not plane.has_clash(pair.f1, pair.f2)
+    and not clashes_spec(plane, pair.f1, pair.f2)
     and is_right(:clean(pair.margin), plane.site.carriers, pair.f1, pair.f2)
 }
 
 spec fn mirror(pair: Pair) -> Pair { Pair { f1: pair.f2, f2: pair.f1, margin: pair.margin } }
 
-// The fewest two-signal hits come first, and then the fewest three-signal hits.
+// With mixes, the fewest two-signal hits come first, and then the fewest three-signal hits.
 spec fn ranks_above(plane: Plane, a: Pair, b: Pair) -> Bool {
-  (ours, theirs) = (plane.hit_count(a.f1, a.f2), plane.hit_count(b.f1, b.f2))
-  if ours.two_signal != theirs.two_signal { return ours.two_signal < theirs.two_signal }
-  if ours.three_signal != theirs.three_signal { return ours.three_signal < theirs.three_signal }
+  if plane.mixes is some(mixes) {
+    (ours, theirs) = (mixes.count_of(a.f1, a.f2), mixes.count_of(b.f1, b.f2))
+    if ours.two_signal != theirs.two_signal { return ours.two_signal < theirs.two_signal }
+    if ours.three_signal != theirs.three_signal { return ours.three_signal < theirs.three_signal }
+  }
 
   // Then the widest margin does. Ties go to the lower f1, and then to the lower f2.
   a.margin > b.margin or (a.margin == b.margin and (a.f1 < b.f1 or (a.f1 == b.f1 and a.f2 < b.f2)))
@@ -132,14 +135,13 @@ pub fn best_pairs(plane: Plane, count: Int) -> List<Pair> {
     has_a_place(plane, if is_listable(plane, pair.f1, pair.f2) { pair } else { mirror(pair) })
   }
 
-  // Looking the hits up would slow down a run that has none.
-  if plane.mixes is none {
-    pairs.sort_by(pair => (-pair.margin, pair.f1, pair.f2))
-  } else {
+  if plane.mixes is some(mixes) {
     pairs.sort_by(pair => {
-      hits = plane.hit_count(pair.f1, pair.f2)
+      hits = mixes.count_of(pair.f1, pair.f2)
       (hits.two_signal, hits.three_signal, -pair.margin, pair.f1, pair.f2)
     })
+  } else {
+    pairs.sort_by(pair => (-pair.margin, pair.f1, pair.f2))
   }
 
   // Either sort gives the claims' order, and loses no pair.
@@ -153,8 +155,8 @@ pub fn best_pairs(plane: Plane, count: Int) -> List<Pair> {
 
   // A pair that's listed as its mirror image has the same hits, so it would come later.
   prove every pair: Pair {
-    if is_sound(plane, pair) and is_sound(plane, mirror(pair)) and plane.mixes is not none {
-      plane.hit_count(pair.f1, pair.f2) == plane.hit_count(pair.f2, pair.f1)
+    if is_sound(plane, pair) and is_sound(plane, mirror(pair)) and plane.mixes is some(mixes) {
+      mixes.count_of(pair.f1, pair.f2) == mixes.count_of(pair.f2, pair.f1)
     }
   } by {
     swapping_keeps_the_hits(plane, plane, pair.f1, pair.f2)

@@ -56,8 +56,8 @@ pub fn best_table(plane: Plane, tally: Tally, best: [Pair]) -> Text {
   if plane.mixes is not none { rows[0].append(["Two-signal", "Three-signal"]) }
   for index, pair in best {
     var row: List<Text> = ["{index + 1}", "{pair.f1}", "{pair.f2}", "{pair.margin}"]
-    if plane.mixes is not none {
-      hits = plane.hit_count(pair.f1, pair.f2)
+    if plane.mixes is some(mixes) {
+      hits = mixes.count_of(pair.f1, pair.f2)
       row.append(["{hits.two_signal}", "{hits.three_signal}"])
     }
 

@@ -159,15 +159,15 @@ fn dirty_legend(tally: Tally) -> Html {
 
 fn best_legend(plane: Plane, best: [Pair]) -> Html {
   pair = best.first() else return ""
-  hits = plane.hit_count(pair.f1, pair.f2)
-  hit_lines: Html = if plane.mixes is none {
-    ""
-  } else {
+  hit_lines: Html = if plane.mixes is some(mixes) {
+    hits = mixes.count_of(pair.f1, pair.f2)
     """
       <text x="28" y="384">Two-signal hits: {hits.two_signal}</text>
       <text x="28" y="402">Three-signal hits: {hits.three_signal}</text>
 
       """
+  } else {
+    ""
   }
 
   y = if plane.mixes is none { 394 } else { 430 }
