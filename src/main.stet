@@ -4,13 +4,14 @@ import io
 import system
 import ./bands { Band }
 import ./carrier_list { CarrierList }
-import ./planes { Plane, is_within_limit }
+import ./planes { Plane }
 import ./ppm
 import ./ranking
 import ./report
 import ./site { max_khz }
 import ./studies { list_hits_of }
 import ./svg
+import ./tallies { tally_of }
 
 // Maps the pairs of new frequencies whose products, up to fifth order, miss every existing carrier.
 // Each line of CARRIERS has a frequency and the guard on each side of it. Everything is in kHz.
@@ -55,6 +56,11 @@ fn read_list(file: cli.File) -> CarrierList {
 
 spec fn is_too_large(options: Options) -> Bool {
   options.first.count() * options.second.count() > options.max_pairs
+}
+
+// The number of pairs may not fit in an Int.
+fn is_within_limit(first: Band, second: Band, max_pairs: Int) -> Bool {
+  i128(first.count()) * second.count() <= max_pairs
 }
 
 fn run(options: Options) {
@@ -102,7 +108,7 @@ fn run(options: Options) {
     carrier_list.clean_pair_has_no_names(list, pair.f1, pair.f2)
   }
 
-  tally = plane.tally()
+  tally = tally_of(plane)
 
   picture = match format {
     :svg => svg.draw(plane, tally, best).into_bytes()
@@ -113,10 +119,12 @@ fn run(options: Options) {
     fail Failure.write_failed("the picture wasn't saved: {e.unquoted()}")
   }
 
-  counts = report.summary(plane, tally) + report.hit_summary(plane)
+  counts = report.summary(plane, tally) + report.hit_summary(plane, tally)
   text = "{counts}\n{report.best_table(plane, tally, best)}"
   io.with_stdout(add => {
     add(text)
+
+    // Options refuses --hits without --mixes, so the plane has mixes here.
     if options.hits {
       for pair in best {
         add(report.hit_list(pair, list_hits_of(plane, pair.f1, pair.f2), list.names))

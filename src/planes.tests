@@ -1,6 +1,6 @@
 import ./samples { site_of }
 
-fn small_plane() -> Plane {
+pub fn small_plane() -> Plane {
   site = site_of([(1000, 2)])
   Plane(site, Band { low: 1000, high: 1020, step: 10 }, Band { low: 1020, high: 1030, step: 10 })
 }
@@ -11,9 +11,4 @@ test "the first frequency goes across, and the second goes down" {
     [:dirty(1), :clean(8), :dirty(5)],
   ]
   expect small_plane().rows == expected
-}
-
-test "the tally counts each pair once" {
-  expect small_plane().tally()
-    == Tally { clean: 2, widest_margin: 18, dirty_by_order: [2, 0, 1, 0, 1] }
 }

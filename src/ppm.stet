@@ -1,6 +1,7 @@
 // Draws the plane as a binary PPM, with one pixel for each pair and nothing else.
 import ./palette { Pixel, pixel_at }
 import ./planes { Plane }
+import ./tallies { has_widest_margin }
 
 spec fn header(width: Int, height: Int) -> [u8] { "P6\n{width} {height}\n255\n" }
 
@@ -15,7 +16,7 @@ spec fn has_pixel(image: [u8], start: Int, index: Int, pixel: Pixel) -> Bool {
 }
 
 pub fn draw(plane: Plane, widest_margin: Int) -> List<u8> {
-  proved require plane.has_widest_margin(widest_margin)
+  proved require has_widest_margin(plane, widest_margin)
   spec width = plane.first.count()
   spec height = plane.second.count()
   spec start = header(width, height).size

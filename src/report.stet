@@ -2,21 +2,22 @@
 import unicode
 import ./hits { Hits }
 import ./names { Names }
-import ./planes { Plane, Tally }
+import ./planes { Plane }
 import ./ranking { Pair }
+import ./tallies { Tally, clean_count, dirty_count, grey_count, is_tally_of, no_hit_count }
 
 spec fn clean_line(plane: Plane) -> [u8] {
-  "Clean pairs: {plane.clean_count()} of {plane.first.count() * plane.second.count()}\n"
+  "Clean pairs: {clean_count(plane)} of {plane.first.count() * plane.second.count()}\n"
 }
 
 // The lines for the orders up to this one.
 spec fn dirty_lines(plane: Plane, last: Int) -> [u8] {
   if last <= 0 { return [] }
-  dirty_lines(plane, last - 1) + "Dirty at order {last}: {plane.dirty_count(last)}\n"
+  dirty_lines(plane, last - 1) + "Dirty at order {last}: {dirty_count(plane, last)}\n"
 }
 
 pub fn summary(plane: Plane, tally: Tally) -> Text {
-  proved require plane.has_tally(tally)
+  proved require is_tally_of(plane, tally)
   claim result == clean_line(plane) + dirty_lines(plane, 5)
 
   pairs = plane.first.count() * plane.second.count()
@@ -31,19 +32,19 @@ pub fn summary(plane: Plane, tally: Tally) -> Text {
 }
 
 // The lines that follow those counts, if there are mixes.
-pub fn hit_summary(plane: Plane) -> Text {
+pub fn hit_summary(plane: Plane, tally: Tally) -> Text {
+  proved require is_tally_of(plane, tally)
   claim if plane.mixes is none {
     result == ""
   } else {
     result
-      == "Clean with a two-signal hit: {plane.grey_count(plane.rows.size)}\n"
-        + "Clean with no hit: {plane.no_hit_count(plane.rows.size)}\n"
+      == "Clean with a two-signal hit: {grey_count(plane, plane.rows.size)}\n"
+        + "Clean with no hit: {no_hit_count(plane, plane.rows.size)}\n"
   }
 
   if plane.mixes is none { return "" }
 
-  tally = plane.hit_tally()
-  "Clean with a two-signal hit: {tally.grey}\nClean with no hit: {tally.no_hit}\n"
+  "Clean with a two-signal hit: {tally.hits.grey}\nClean with no hit: {tally.hits.no_hit}\n"
 }
 
 pub fn best_table(plane: Plane, tally: Tally, best: [Pair]) -> Text {

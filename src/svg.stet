@@ -2,8 +2,9 @@
 import markup
 import ./axes { Axis }
 import ./palette { Pixel, grey, pixel_at, shade, tint }
-import ./planes { Plane, Tally }
+import ./planes { Plane }
 import ./ranking { Pair }
+import ./tallies { Tally, is_tally_of }
 import ./verdicts { max_order }
 
 const header_height = 124
@@ -12,7 +13,7 @@ const ink = "#dfe6ee"
 const max_marks = 10  // More would run together, and hide the cells beneath.
 
 pub fn draw(plane: Plane, tally: Tally, best: [Pair]) -> Text {
-  proved require plane.has_tally(tally)
+  proved require is_tally_of(plane, tally)
 
   across = Axis(plane.first)
   down = Axis(plane.second)
@@ -137,7 +138,7 @@ fn lower_legend(plane: Plane, tally: Tally, best: [Pair]) -> Html {
   """
     <text y="110">Mix guard: {mixes.guard} kHz</text>
     <rect y="122" width="18" height="18" fill="{grey.css()}"/>
-    <text x="28" y="136">Two-signal hit: {pairs_text(plane.hit_tally().grey)}</text>
+    <text x="28" y="136">Two-signal hit: {pairs_text(tally.hits.grey)}</text>
     <text x="28" y="154">Grey includes clashes</text>
     <g transform="translate(0 52)">{rest}</g>
     """

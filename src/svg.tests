@@ -10,6 +10,7 @@ import ./ranking { best_pairs }
 import ./samples { Few, FewCarriers, MixingSite, SmallBand, numbers_of, site_of }
 import ./site { Frequency, max_khz }
 import ./svg_reader { Element, Point, read_cells, read_elements }
+import ./tallies { tally_of }
 
 fn plane_beside(frequency: Nearby, width: Side, height: Side) -> Plane {
   first = Band { low: 1000, high: 1000 + (width - 1) * 10, step: 10 }
@@ -20,14 +21,14 @@ fn plane_beside(frequency: Nearby, width: Side, height: Side) -> Plane {
 type Nearby = Int where 900 <= it <= 1200
 type Side = Int where 1 <= it <= 12
 
-fn chart_of(plane: Plane) -> Text { draw(plane, plane.tally(), best_pairs(plane, 10)) }
+fn chart_of(plane: Plane) -> Text { draw(plane, tally_of(plane), best_pairs(plane, 10)) }
 
 fn painted_cells(plane: Plane) -> List<Text> {
   read_cells(read_elements(chart_of(plane)), plane.first.count(), plane.second.count())
 }
 
 fn ppm_pixels(plane: Plane) -> List<Text> {
-  image = ppm.draw(plane, plane.tally().widest_margin)
+  image = ppm.draw(plane, tally_of(plane).widest_margin)
   read_pixels(image, plane.first.count(), plane.second.count())
 }
 
@@ -54,7 +55,7 @@ test "a plane with no clean pair has no scale and no rings" {
 data Page { elements: List<Element>, top_left: Point, bottom_right: Point, cell: Point }
 
 fn page_of(plane: Plane, best_count: Int = 10) -> Page {
-  elements = read_elements(draw(plane, plane.tally(), best_pairs(plane, best_count)))
+  elements = read_elements(draw(plane, tally_of(plane), best_pairs(plane, best_count)))
   path = elements.first_where(element => element.is_cells()) else panic("no cells")
 
   Page {
