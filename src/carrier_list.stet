@@ -1,6 +1,6 @@
 // Reads the list of existing carriers. Each line has a frequency and a guard in kHz, and then
 // perhaps a name. A # starts a comment.
-import ./names { Names, tidy_name }
+import ./names { Names, Slip, find_slip, has_slip_spec, tidy_name }
 import ./site { Carrier, Frequency, Site, parse_frequency, parse_guard }
 import ./verdicts { interferes }
 
@@ -13,6 +13,12 @@ pub table Problem  | message: Str {
   number_in_name   | "the name has a number after a digit, as if two lines ran together or a number has a space in it"
   unit_in_name     | "the name begins with a unit, but the guard has to be in kHz"
   nul_in_name      | "the name has a NUL character, as in a damaged file"
+}
+
+table problem_for(slip: Slip) -> Problem {
+  :nul    => :nul_in_name
+  :unit   => :unit_in_name
+  :number => :number_in_name
 }
 
 pub type CarrierList { pub readonly site: Site, pub readonly names: Names }
@@ -40,8 +46,16 @@ pub fn ListError.message(self) -> Text {
 // tell whether what follows it is still meant as a comment or a name.
 const unusual_breaks: List<Text> = ["\u{b}", "\u{c}", "\u{85}", "\u{2028}", "\u{2029}"]
 
-// After the guard, one of these would change what it means.
-const units: List<Text> = ["Hz", "MHz", "GHz"]
+// The claims' wording of `has_unusual_break`, kept apart so that one mistake can't change both.
+spec fn has_unusual_break_spec(text: [u8]) -> Bool {
+  any mark in unusual_breaks { text.contains(mark) }
+}
+
+fn has_unusual_break(text: Str) -> Bool {
+  claim result == has_unusual_break_spec(text)
+
+  unusual_breaks.any(mark => text.contains(mark))
+}
 
 // The claims' view of a list. Every CR and every LF ends a line, so CR LF adds an empty one.
 spec fn written_lines(text: [u8]) -> List<List<u8>> {
@@ -70,8 +84,11 @@ spec fn is_called(line: [u8], name: [u8]) -> Bool {
   words = line.cut('#').0.word_list()
   if words.size < 2 { return false }
 
+  // `tidy_name` is real code, so the prover has to know that this would fit in a real Str, which is
+  // UTF-8 and has at most 2^48 bytes. That's so for any line that the program can read.
   written = words[2..].join(" ")
-  is_utf8(written) and written.size <= 1 << 48 and tidy_name(written) is some(tidy) and tidy == name
+  is_real_text = is_utf8(written) and written.size <= 1 << 48
+  is_real_text and tidy_name(written) is some(tidy) and tidy == name
 }
 
 spec fn gives_name(line: [u8], frequency: Frequency, name: [u8]) -> Bool {
@@ -80,32 +97,12 @@ spec fn gives_name(line: [u8], frequency: Frequency, name: [u8]) -> Bool {
     and any carrier: Carrier { states(line, carrier) and carrier.frequency == frequency }
 }
 
-spec fn is_broken(text: [u8]) -> Bool {
-  any mark in unusual_breaks { text.contains(mark) }
-}
-
 spec fn may_hide_a_line(line: [u8]) -> Bool {
   (content, comment) = line.cut('#')
-  (comment is some(words) and is_broken(words))
-    or (not is_only_comment(line) and content.word_list().size > 2 and is_broken(content.trim()))
-}
-
-// A guard of 0 may be written as -0, so that's a number too.
-spec fn is_numeric(word: [u8]) -> Bool {
-  parsed_int(word) == 0
-    or ((any byte in word { byte is '0'..='9' })
-      and every byte in word { byte is '0'..='9' | '.' | ',' | '+' })
-}
-
-// Whether a name may be the rest of the guard, the remains of another line, or damage.
-spec fn is_suspect(name: [u8]) -> Bool {
-  words = name.word_list()
-  has_unit = words.first() is some(first) and any unit in units { first.equals_no_case_ascii(unit) }
-  has_split_number = any i in 0..words.size {
-    is_numeric(words[i]) and (i == 0 or words[i - 1].last() is some('0'..='9'))
-  }
-
-  has_unit or has_split_number or name.has(0)
+  (comment is some(words) and has_unusual_break_spec(words))
+    or (not is_only_comment(line)
+      and content.word_list().size > 2
+      and has_unusual_break_spec(content.trim()))
 }
 
 spec fn is_understood(line: [u8]) -> Bool {
@@ -113,35 +110,7 @@ spec fn is_understood(line: [u8]) -> Bool {
   if is_only_comment(line) { return true }
 
   (any carrier: Carrier { states(line, carrier) })
-    and every name: Text { not (is_called(line, name) and is_suspect(name)) }
-}
-
-fn has_unusual_break(text: Str) -> Bool { unusual_breaks.any(mark => text.contains(mark)) }
-
-// Any guard is a number, even -0, or its line could run into the one before it unnoticed.
-fn is_number(word: [u8]) -> Bool {
-  claim result == is_numeric(word)
-
-  word.to_int() == 0
-    or (word.any(byte => byte.is_digit()) and word.all(byte => byte is '0'..='9' | '.' | ',' | '+'))
-}
-
-// Fails for a name that's more likely to be a slip, which would lose a carrier or change its guard.
-fn check_name(name: Str) {
-  claim fails == is_suspect(name)
-
-  if name.has(0) { fail Problem.nul_in_name }
-
-  words = name.words().list()
-  if words.first() is some(first) and units.any(unit => first.bytes.equals_no_case_ascii(unit)) {
-    fail Problem.unit_in_name
-  }
-
-  for i, word in words {
-    // The first word follows the guard.
-    follows_digit = i == 0 or words[i - 1].bytes.last() is some('0'..='9')
-    if follows_digit and is_number(word) { fail Problem.number_in_name }
-  }
+    and every name: Text { not (is_called(line, name) and has_slip_spec(name)) }
 }
 
 data Entry { carrier: Carrier, name: Text? }
@@ -171,7 +140,7 @@ fn parse_line(line: Str) -> Entry? {
   }
 
   name = tidy_name(words[2..].join(" "))
-  if name is some(tidy) { check_name(tidy) }
+  if name is some(tidy) and find_slip(tidy) is some(slip) { fail problem_for(slip) }
   Entry { carrier, name }
 }
 

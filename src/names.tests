@@ -17,6 +17,11 @@ test "a name in any alphabet is shown as it's spelled" {
   expect names_of([(1000, name)]).label(1000) == "1000 ({name})"
 }
 
+test "the only numbers that have a minus are the ways to write a guard of 0" {
+  expect is_number(each("-0", "-00", "-{"0".repeat(30)}"))
+  expect not is_number(each("-", "-1", "-01", "-10", "--0", "-+0", "-0.0", "0-"))
+}
+
 test "a frequency has each of its own names once, in the order that they came" {
   names = names_of([(1000, "paging"), (2000, "fire"), (1000, "hospital"), (1000, "paging")])
   expect names.label(1000) == "1000 (paging, hospital)"

@@ -1,5 +1,5 @@
 // What --mixes says about a pair. A function whose name ends in `_spec` is the claims' wording of
-// the one without that ending. The two are kept apart, so that one slip can't change both.
+// the one without that ending. The two are kept apart, so that one mistake can't change both.
 import ./hit_sums { either_may_join_first }
 import ./hits { Hits, list_hits }
 import ./mixes { HitCount }
