@@ -31,7 +31,6 @@
 ## Other rules
 
 ### The options
-- A band's candidates are LOW, LOW + STEP and so on. HIGH is one only if a step lands on it.
 - Frequencies and steps go from 1 to 10^18 kHz, and guards from 0, so that the arithmetic is exact.
   A fraction such as 12.5 is refused, and never rounded.
 - `--max-pairs` and `--best` take a whole number from 1 to 2^63 − 1. Anything else is bad input.

@@ -1,20 +1,18 @@
 # Two-carrier clearance map
 
-Helps a frequency coordinator add two transmitters to a crowded site. It draws the plane of
-candidate pairs, with the first frequency across and the second down, and prints the best pairs.
+This command helps a frequency coordinator add two transmitters to a crowded site. Two signals mix
+to make others, called products, and those can land on a neighbour. You list the site's existing
+carriers, and give a band of candidate frequencies for each new transmitter. The command prints the
+best pairs, and saves a picture of them all.
 
-A pair is **clean** when no product m·f1 + n·f2, with |m| + |n| from 1 to 5, falls within the guard
-of an existing carrier. Its **margin** is the distance from its nearest product to a guard. Clean
-pairs go from dark blue to white as the margin grows. Dirty ones show the lowest order that hits,
-from yellow for the first through orange and red to plum for the fifth.
+Each carrier has a **guard**, which is the room on each side of it that has to stay clear. A pair of
+new frequencies, f1 and f2, is **clean** when no product m·f1 + n·f2, with |m| + |n| from 1 to 5,
+falls within a guard. Its **margin** is the distance from its nearest product to a guard. Any other
+pair is **dirty**, and its **order** is the lowest |m| + |n| that lands in one.
 
-Clean means no more than that. It doesn't cover mixes of a new transmitter with an existing carrier,
-or what the two new ones do to each other through their spacing or their harmonics. `--mixes` leaves
-out the pairs that are on each other, and ranks the rest by their third-order mixes with the
-existing carriers, both differences and sums. **Mixes of other orders with existing carriers still
-aren't covered, and nor is an existing carrier or its harmonic in a new frequency's guard.**
+## Finding the best pairs
 
-## Running it
+Build the command, and run it on the example site:
 
     stet release -o out/clearance
     out/clearance examples/hilltop.txt --first 151000:157000:25 --second 156000:162000:25 --best 3 -o out/map.svg
@@ -33,46 +31,62 @@ That prints:
        2  153200  160175         665
        3  153200  160200         665
 
-- Everything is in whole kHz. Each line of the file has a carrier and the guard on **each side** of
-  it, as in `153890 25`. A `#` starts a comment. The last line needn't be ended, so **a list that
-  was cut short can't be told from a whole one**. One that stops at `153890 2` has a narrower guard.
-- A **name** may follow the guard, as in `153890 25 fire & rescue  # since March`. It's one or more
-  words in any alphabet, and runs to the comment or the line's end. Blanks around it are dropped,
-  and those between its words become one space. A comment is never a name. Only `--hits` shows
-  names.
-- A line is refused if its name looks like a slip. That's so if the name has a NUL character, if its
-  first word is `Hz`, `MHz` or `GHz` in any capitals, or if a number in it follows a word that ends
-  in a digit, as the guard does. A number is a word that has a digit, and nothing but digits,
-  points, commas and `+`. So is `-0`, since a guard can be written that way. `channel 16` and
-  `2m repeater` are names, but `911` isn't, and the lines `153 890 25 fire` and
-  `152480 50 paging153890 25 fire` are refused. Comments aren't checked like this, so **a comment on
-  an unended line can still swallow a carrier** when you join two lists.
-- `--first` and `--second` are the candidate bands, as `LOW:HIGH:STEP`.
-- `-o` names the picture. A `.svg` is a chart with axes and a legend. It marks the first ten listed
-  pairs, with a ring for the first and dots for the rest, and a mark can cover the cells next to it.
-  A `.ppm` is just one pixel for each pair, with no marks, and suits planes of more than a million
-  or so.
-- `--best` is how many pairs to list, which is 10 by default. The widest margins come first,
-  unless you give `--mixes`.
-- `--max-pairs` is the most pairs that the plane may have, which is 25000000 by default. A larger
-  plane is refused at once, and nothing is saved.
+Every frequency, step and guard is in whole kHz.
 
-It exits with 2 for bad input or too many pairs, and 3 if it can't write.
+- The file lists the existing carriers. Each line has a frequency and the guard on **each side** of
+  it, as in `153890 25`. [The list of carriers](#the-list-of-carriers) says what else it may have.
+- `--first` and `--second` are the bands for f1 and f2, as `LOW:HIGH:STEP`. The candidates are LOW,
+  LOW + STEP and so on, and HIGH is one only if a step lands on it. All their pairs make the
+  **plane**.
+- `--best` is how many pairs to list, which is 10 by default. The widest margins come first, unless
+  you give `--mixes`. Two equal frequencies may be clean, but are never listed.
+- `-o` names the picture, which has to end in `.svg` or `.ppm`.
 
-Time and memory grow with the number of pairs. A million take about half a second and 40 to 60 MB.
-At the limit, a plane of 5000 by 5000 takes about 13 seconds and 1.4 GB, and its PPM is 75 MB. Its
-SVG can be over 300 MB. Against 10,000 carriers it takes about 30 seconds, and a plane of 1 by
-25000000 needs up to 2.6 GB. If you raise the limit beyond your memory, the run saves nothing and
-exits with 102, unless the system kills it first.
+The picture shows the plane, with the first frequency across and the second down. Clean pairs go
+from dark blue to white as the margin grows. Dirty ones show their order, from yellow for the first
+through orange and red to plum for the fifth.
 
-## Mixes with the existing carriers
+A `.svg` is a chart with axes and a legend. It marks the first ten listed pairs, with a ring for the
+first and dots for the rest, and a mark can cover the cells next to it. A `.ppm` is just one pixel
+for each pair, with no marks, and suits planes of more than a million pairs or so.
 
-With `--mixes GUARD`, both new frequencies have a guard of GUARD on each side, in whole kHz from 0
-to 10^18. A clean pair **clashes** if either frequency, times 1 to 5, is within the other's guard,
-edges included. So two equal frequencies always clash. Such a pair stays clean, but is never listed.
-If there are clean pairs and they all clash, the last line is `Every clean pair clashes.`
+The command exits with 2 for bad input or too many pairs, and with 3 if it can't write.
 
-The other clean pairs are ranked by their **hits**.
+### What "clean" doesn't cover
+
+Clean means no more than it says above. It doesn't cover mixes of a new transmitter with an existing
+carrier, or what the two new ones do to each other through their spacing or their harmonics.
+`--mixes` leaves out the pairs that are on each other, and ranks the rest by their third-order mixes
+with the existing carriers, both differences and sums.
+
+**Mixes of other orders with existing carriers still aren't covered, and nor is an existing carrier
+or its harmonic in a new frequency's guard.** Against a carrier `152480 5`, `--mixes 12` can list
+152490 with no hits, and also 304960, which is that carrier's second harmonic.
+
+## Ranking by mixes with the existing carriers
+
+`--mixes GUARD` gives both new frequencies a guard of GUARD on each side, from 0 to 10^18 kHz. This
+is the same run with a guard of 12:
+
+    out/clearance examples/hilltop.txt --first 151000:157000:25 --second 156000:162000:25 --best 3 --mixes 12 -o out/map.svg
+
+After the same six counts, that prints:
+
+    Clean with a two-signal hit: 28985
+    Clean with no hit: 0
+
+    Best  f1 kHz  f2 kHz  Margin kHz  Two-signal  Three-signal
+       1  156375  156400         275           0             1
+       2  152200  160500         230           0             1
+       3  152200  160525         230           0             1
+
+A clean pair **clashes** if either frequency, times 1 to 5, is within the other's guard, edges
+included. So two equal frequencies always clash. Such a pair stays clean, but is never listed. If
+there are clean pairs and they all clash, the last line is `Every clean pair clashes.`
+
+The other clean pairs are ranked by their **hits**. The fewest two-signal hits come first, since
+those need only two transmitters on the air. Then come the fewest three-signal hits, and then the
+widest margin.
 
 - The transmitters are f1, f2 and the existing carriers. Lines with the same frequency are one
   transmitter, with the widest of their guards.
@@ -83,24 +97,18 @@ The other clean pairs are ranked by their **hits**.
   counts if f1 or f2 is in the mix, or is the one that's hit.
 - One mix within two guards is two hits, and so are two mixes at one frequency.
 
-With `--mixes 12`, the example above goes on like this after its six counts:
+Like the first six counts, the two new ones count places in the plane, so a pair may count both ways
+round. A pair that clashes always counts in the first, and never in the second. The pairs in that
+first count are grey in the picture, and every other keeps its colour, even if it has three-signal
+hits.
 
-    Clean with a two-signal hit: 28985
-    Clean with no hit: 0
+### Seeing the hits
 
-    Best  f1 kHz  f2 kHz  Margin kHz  Two-signal  Three-signal
-       1  156375  156400         275           0             1
-       2  152200  160500         230           0             1
-       3  152200  160525         230           0             1
+`--hits` needs `--mixes`, and says what each listed pair's hits are, or `none` if it has none:
 
-Like the six, those two count places in the plane, so a pair may count both ways round. A pair that
-clashes always counts in the first, and never in the second. The pairs in that first count are grey
-in the picture, and every other keeps its colour, even if it has three-signal hits.
+    out/clearance examples/hilltop.txt --first 151000:157000:25 --second 156000:162000:25 --best 1 --mixes 12 --hits -o out/map.svg
 
-The fewest two-signal hits come first, since those need only two transmitters on the air. Then come
-the fewest three-signal hits, and then the widest margin.
-
-`--hits` needs `--mixes`, and says after the table what each listed pair's hits are, or `none`:
+After the table, that prints:
 
     Hits of 156375 and 156400:
     151325 (forestry) + 156400 + 462675 (business) gives 770400, on 770500 (public safety)
@@ -114,19 +122,60 @@ hit. The number after `gives` never has a name, and nor do f1 and f2. Where seve
 frequency, each of their different names is shown once, in the list's order, as in
 `152480 (paging, hospital)`.
 
-**The cost grows with the cube of the number of carriers,** however small the plane is, and
-`--max-pairs` doesn't limit that. A million pairs take about a second and 140 to 170 MB against 100
-carriers, 3 seconds against 300, and 33 seconds against 1000. At that rate, 10,000 would take hours.
-At the limit, 5000 by 5000 against 100 carriers takes about 20 seconds and 3.4 GB, and 1 by 25000000
-needs 4.2 GB. For each listed pair, `--hits` adds about 15 ms against 100 carriers. Against 1000, it
-adds 13 to 20 seconds, and can print over 100 MB if they're crowded and their guards are wide.
+## The list of carriers
+
+Each carrier's line has its frequency, its guard and perhaps a name. A `#` starts a comment.
+
+    # kHz   guard  name
+    152480  50
+    153890  25     fire & rescue  # since March
+
+The last line needn't be ended, so **a list that was cut short can't be told from a whole one**. One
+that stops at `153890 2` has a narrower guard.
+
+A **name** is one or more words in any alphabet, and runs to the comment or the line's end. Blanks
+around it are dropped, and those between its words become one space. A comment is never a name. Only
+`--hits` shows names.
+
+A line is refused if its name looks like a slip, which is so in three cases.
+
+- The name has a NUL character.
+- Its first word is `Hz`, `MHz` or `GHz`, in any capitals.
+- A number in it follows a word that ends in a digit, as the guard does. A number is a word that has
+  a digit, and nothing but digits, points, commas and `+`. So are `-0`, `-00` and so on, since a
+  guard can be written that way.
+
+So `channel 16` and `2m repeater` are names, but `911` isn't, and the lines `153 890 25 fire` and
+`152480 50 paging153890 25 fire` are refused. Comments aren't checked like this, so **a comment on
+an unended line can still swallow a carrier** when you join two lists.
+
+## Limits, time and memory
+
+`--max-pairs` is the most pairs that the plane may have, which is 25000000 by default. A larger
+plane is refused at once, and nothing is saved.
+
+Time and memory grow with the number of pairs. A million take about half a second and 40 to 60 MB.
+At the limit, a plane of 5000 by 5000 takes about 13 seconds and 1.4 GB, and its PPM is 75 MB. Its
+SVG can be over 300 MB. Against 10,000 carriers it takes about 30 seconds, and a plane of 1 by
+25000000 needs up to 2.6 GB. If you raise the limit beyond your memory, the run saves nothing and
+exits with 102, unless the system kills it first.
+
+**With `--mixes`, the cost grows with the cube of the number of carriers,** however small the plane
+is, and `--max-pairs` doesn't limit that. A million pairs take about a second and 140 to 170 MB
+against 100 carriers, 3 seconds against 300, and 33 seconds against 1000. At that rate, 10,000 would
+take hours. At the limit, 5000 by 5000 against 100 carriers takes about 20 seconds and 3.4 GB, and 1
+by 25000000 needs 4.2 GB.
+
+For each listed pair, `--hits` adds about 15 ms against 100 carriers. Against 1000, it adds 13 to 20
+seconds, and can print over 100 MB if they're crowded and their guards are wide.
 
 ## What's proved
 
-These hold for any list and any bands, if the run finishes. That it finishes isn't proved, since a
-plane can be too large for memory. The proofs cover what the program works out from the options and
-the file's text. Reading those in, and printing the table of best pairs and the lines of `--hits`,
-are only tested.
+`stet prove` shows that these hold for any list and any bands, if the run finishes. That it finishes
+isn't proved, since a plane can be too large for memory.
+
+The proofs cover what the program works out from the options and the file's text. Reading those in,
+and printing the table of best pairs and the lines of `--hits`, are only tested.
 
 **The list of carriers.**
 - Each line gives one carrier, unless it's blank or just a comment. Its first two words are the
@@ -189,21 +238,26 @@ order, and those add up to all its pairs.
 
 ## What's only tested
 
-- Reading the options and the file, passing them on to the proved parts, and saving and printing
-  what those make. Whole runs are compared with a slow model of the spec, on generated sites.
-- The table of best pairs or the line in its place, the lines of `--hits`, the exit codes and the
-  messages, including a bad line's number.
-- That the rule for names refuses any carriers' lines that run together with no comment between, and
-  any frequency or guard that a space splits.
-- Making a line's words into a name, the order of a frequency's names, and how `--hits` shows them.
-- That a run with names prints and saves the same as one without, apart from the lines of `--hits`.
-  The code that judges, ranks and draws the pairs is never given a name.
-- That a million pairs against 100 carriers take under half a minute with `--mixes`.
-- That a run which is allowed prints and saves the same whatever the limit is, that one which is
-  refused prints nothing on standard output, and that the limit is 25000000 by default.
-- Which unusual line breaks are refused in a comment or a named line, and which units in a name.
-- The actual colours, that the shade does brighten with the margin, and that the grey is far from
-  every shade and tint.
-- All of the SVG, including that it marks just the first ten listed pairs. Tests read back its
-  cells, axis labels, marks, legend and scale, and check where each one is on the page, and that
-  no number runs off its sides. They don't render it.
+`stet test --scripts` checks the rest on examples and on generated inputs, which doesn't prove it
+for every input.
+
+- Whole runs on generated sites are compared with a slow model of the spec. That tests reading the
+  options and the file, passing them on to the proved parts, and saving and printing what those
+  make.
+- Tests check the table of best pairs or the line in its place, the lines of `--hits`, the exit
+  codes and the messages, including a bad line's number.
+- The rule for names refuses carriers' lines that run together with no comment between, and a
+  frequency or a guard that a space splits.
+- Tests check how a line's words become a name, the order of a frequency's names, and how `--hits`
+  shows them. They also check which unusual line breaks are refused in a comment or a named line,
+  and which units in a name.
+- A run with names prints and saves the same as one without, apart from the lines of `--hits`. The
+  code that judges, ranks and draws the pairs is never given a name.
+- A million pairs against 100 carriers take under half a minute with `--mixes`.
+- A run that's allowed prints and saves the same whatever the limit is, and one that's refused
+  prints nothing on standard output. The limit is 25000000 by default.
+- Tests check the actual colours, that the shade does brighten with the margin, and that the grey is
+  far from every shade and tint.
+- All of the SVG is only tested, including that it marks just the first ten listed pairs. Tests read
+  back its cells, axis labels, marks, legend and scale, and check where each one is on the page, and
+  that no number runs off its sides. They don't render it.
