@@ -180,7 +180,7 @@ fn model_studies(run: Run, guard: Int) -> List<Study> {
 }
 
 // The pairs that are listed.
-fn model_best(run: Run) -> List<(Int, Int, Int)> {
+pub fn model_best(run: Run) -> List<(Int, Int, Int)> {
   ranking = match run.mix_guard {
     some(guard) => model_mix_ranking(run.carriers, guard, run.first, run.second)
     none => model_ranking(run.carriers, run.first, run.second)

@@ -1,6 +1,6 @@
 import ./bands { Band }
 import ./model {
-  model_grey, model_hits, model_margin, model_mix_ranking, model_pairs, model_ranking, model_tints,
+  Run, model_best, model_grey, model_hits, model_margin, model_pairs, model_ranking, model_tints,
   model_verdict,
 }
 import ./palette { pixel_for }
@@ -216,12 +216,8 @@ fn check_marks(
   mix_guard: Few? = none,
 ) {
   page = page_of(plane_of(carriers, first, second, mix_guard), best_count)
-  ranking = match mix_guard {
-    some(guard) => model_mix_ranking(carriers, guard, first.band(), second.band())
-    none => model_ranking(carriers, first.band(), second.band())
-  }
-
-  best = ranking.first_items(min(best_count, 10))
+  run = Run { carriers, first: first.band(), second: second.band(), best_count, mix_guard }
+  best = model_best(run).first_items(10)
   places = best.map(((f1, f2, _)) => {
     page.middle_of((f1 - first.low) / first.step, (f2 - second.low) / second.step)
   })
