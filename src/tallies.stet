@@ -85,6 +85,8 @@ fn tally_verdicts(plane: Plane) -> Tally {
   for y, row in plane.rows {
     // The tally is of the rows above.
     invariant tally.total() == y * plane.first.count()
+
+    // So is the count of clean pairs.
     invariant tally.clean == plane.rows[..y].sum(done => clean_in(done))
 
     // So is each order's count.
